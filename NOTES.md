@@ -1,0 +1,19 @@
+# Notes
+
+## Open questions about the spec
+- **Does the machine have a palette?** The spec names none, so each cell may have any two 24-bit
+  colors. They're always taken from that cell of the picture, so art that keeps to a palette stays
+  in it.
+- **Which flips are permitted?** Left to right, top to bottom and both, but no quarter turns.
+- **Does a cell of one color use up a tile?** No. Any tile draws it, with both colors the same.
+- **How large is a screen?** Any whole number of cells. A picture whose sides aren't multiples of 8,
+  or that has transparent pixels, is refused, since padding or flattening it is the artist's choice.
+
+## Rules that must always hold
+1. The tile set never has more tiles than my budget.
+2. A cell that I protected comes out exactly as I drew it, or the job is refused and nothing is
+   written. It's only refused if no tile set could keep those cells.
+3. Drawing a written map with the written tiles gives its preview, pixel for pixel.
+4. Pictures that already fit the machine come through unchanged.
+5. The damage map shows every pixel that changed, and no other.
+6. The files that I gave it are never overwritten.
