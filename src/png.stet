@@ -1,0 +1,238 @@
+// Reads every kind of PNG file, and writes 24-bit ones.
+
+import crc
+import cursor
+import gzip
+import ./picture { Color, Length, Picture, gray }
+
+const signature: [u8; 8] = [0x89, 'P', 'N', 'G', '\r', '\n', 0x1A, '\n']
+
+pub table Problem | message: Str {
+  not_png         | "it isn't a PNG file"
+  truncated       | "the PNG file is cut short"
+  bad_checksum    | "the PNG file is damaged: a checksum is wrong"
+  bad_header      | "the PNG file has an invalid header"
+  unknown_chunk   | "the PNG file needs a feature that isn't in the standard"
+  bad_palette     | "the PNG file's palette is invalid, or lacks a color"
+  bad_pixels      | "the PNG file's pixel data is damaged"
+}
+
+// `opacity` has a byte for each pixel, which is 255 unless the pixel is transparent.
+pub data Image { picture: Picture, opacity: List<u8> } where opacity.size == picture.pixels.size
+
+table Kind   | code: u8 | channels: Int | depths: List<u8> {
+  gray       | 0        | 1             | [1, 2, 4, 8, 16]
+  rgb        | 2        | 3             | [8, 16]
+  indexed    | 3        | 1             | [1, 2, 4, 8]
+  gray_alpha | 4        | 2             | [8, 16]
+  rgb_alpha  | 6        | 4             | [8, 16]
+}
+
+data Header { width: Length, height: Length, kind: Kind, depth: Int, is_interlaced: Bool }
+
+// The contents of the chunks that affect the pixels.
+data Chunks { header: Header, palette: List<u8>, transparency: List<u8>, compressed: List<u8> }
+
+// The pixels that are stored together: all of them, or one of the seven parts of an interlaced
+// file.
+data Pass { left: Int, top: Int, x_step: Int, y_step: Int }
+
+const interlaced_passes: List<Pass> = [
+  Pass { left: 0, top: 0, x_step: 8, y_step: 8 },
+  Pass { left: 4, top: 0, x_step: 8, y_step: 8 },
+  Pass { left: 0, top: 4, x_step: 4, y_step: 8 },
+  Pass { left: 2, top: 0, x_step: 4, y_step: 4 },
+  Pass { left: 0, top: 2, x_step: 2, y_step: 4 },
+  Pass { left: 1, top: 0, x_step: 2, y_step: 2 },
+  Pass { left: 0, top: 1, x_step: 1, y_step: 2 },
+]
+
+// Returns the passes that have any pixels.
+fn Header.passes(self) -> List<Pass> {
+  if not @is_interlaced { return [Pass { left: 0, top: 0, x_step: 1, y_step: 1 }] }
+  interlaced_passes.filter(pass => pass.left < @width and pass.top < @height)
+}
+
+fn Header.columns(self, pass: Pass) -> Int { (@width - pass.left).ceil_div(pass.x_step) }
+
+fn Header.rows(self, pass: Pass) -> Int { (@height - pass.top).ceil_div(pass.y_step) }
+
+fn Header.bytes_for(self, pixels: Int) -> Int { (pixels * @kind.channels * @depth).ceil_div(8) }
+
+// Returns the size of the pixel data once it's decompressed, or none if no file could hold it.
+fn Header.data_size(self) -> Size? {
+  var total = i128(0)
+  for pass in @passes() {
+    total += i128(@rows(pass)) * i128(1 + @bytes_for(@columns(pass)))
+  }
+
+  Size.of(try Int.of(total))
+}
+
+pub fn decode(file: [u8]) -> Image {
+  chunks = read_chunks(file)
+  header = chunks.header
+  size = header.data_size() else fail Problem.bad_pixels
+  var data = gzip.decompress(chunks.compressed, size, :zlib) catch _ { fail Problem.bad_pixels }
+  if data.size != size { fail Problem.bad_pixels }
+
+  // The data is all there, so a header alone can't make this use much memory.
+  count = header.width * header.height
+  var pixels = List.filled(count, picture.black), opacity = List.filled(count, u8(0)), at = 0
+  for pass in header.passes() {
+    columns = header.columns(pass)
+    var above = List.filled(header.bytes_for(columns), u8(0))
+    for y in pass.top..header.height by pass.y_step {
+      filter = data[at]
+      edit row = data[at + 1..at + 1 + above.size]
+      unfilter(filter, edit row, above, header.bytes_for(1))
+      for column in 0..columns {
+        place = y * header.width + pass.left + column * pass.x_step
+        (pixels[place], opacity[place]) = chunks.pixel(row, column)
+      }
+
+      above.copy_from(row)
+      at += 1 + above.size
+    }
+  }
+
+  Image { picture: Picture { width: header.width, height: header.height, pixels }, opacity }
+}
+
+fn read_chunks(file: [u8]) -> Chunks {
+  var input = cursor.new(file.strip_prefix(signature) else fail Problem.not_png)
+  ("IHDR", first) = next_chunk(edit input) else fail Problem.bad_header
+  var chunks = Chunks { header: read_header(first), palette: [], transparency: [], compressed: [] }
+  loop {
+    (name, body) = next_chunk(edit input)
+    match name {
+      "PLTE" => chunks.palette = body
+      "tRNS" => chunks.transparency = body
+      "IDAT" => chunks.compressed.extend(body)
+      "IEND" => return chunks
+      // A chunk whose name starts with a small letter is safe to ignore.
+      else => if name[0] is not 'a'..='z' { fail Problem.unknown_chunk }
+    }
+  }
+}
+
+// Returns a chunk's name and its contents.
+fn next_chunk(edit input: cursor.Cursor) -> (Text, List<u8>) {
+  size = input.be32() catch _ { fail Problem.truncated }
+  chunk = input.bytes(4 + Int(size)) catch _ { fail Problem.truncated }
+  checksum = input.be32() catch _ { fail Problem.truncated }
+  if crc.crc32(0, chunk) != checksum { fail Problem.bad_checksum }
+  (chunk[..4].utf8_lossy(), copy chunk[4..])
+}
+
+fn read_header(body: [u8]) -> Header {
+  [_, _, _, _, _, _, _, _, depth, code, 0, 0, interlace] = body else fail Problem.bad_header
+  width = Length.of(body.load_be32(0)) else fail Problem.bad_header
+  height = Length.of(body.load_be32(4)) else fail Problem.bad_header
+  kind = Kind.all.first_where(kind => kind.code == code) else fail Problem.bad_header
+  if not kind.depths.has(depth) or interlace > 1 { fail Problem.bad_header }
+  Header { width, height, kind, depth, is_interlaced: interlace == 1 }
+}
+
+// Each byte is stored as its difference from a guess, which is made from the bytes near it.
+fn unfilter(filter: u8, edit row: [u8], above: [u8], pixel_size: Int) {
+  if filter > 4 { fail Problem.bad_pixels }
+  for i in 0..row.size {
+    (left, corner) = if i < pixel_size {
+      (u8(0), u8(0))
+    } else {
+      (row[i - pixel_size], above[i - pixel_size])
+    }
+
+    row[i] = row[i] +% match filter {
+      0 => 0
+      1 => left
+      2 => above[i]
+      3 => u8((Int(left) + Int(above[i])) / 2)
+      else => paeth(left, above[i], corner)
+    }
+  }
+}
+
+fn paeth(left: u8, up: u8, corner: u8) -> u8 {
+  estimate = Int(left) + Int(up) - Int(corner)
+  from_left = (estimate - left).abs()
+  from_up = (estimate - up).abs()
+  from_corner = (estimate - corner).abs()
+  if from_left <= min(from_up, from_corner) {
+    left
+  } else if from_up <= from_corner {
+    up
+  } else {
+    corner
+  }
+}
+
+// Returns the color and the opacity of one pixel of a row.
+fn Chunks.pixel(self, row: [u8], column: Int) -> (Color, u8) {
+  var samples = [0; 4], levels = [u8(0); 4]
+  for channel in 0..@header.kind.channels {
+    samples[channel] = sample(row, column * @header.kind.channels + channel, @header.depth)
+    levels[channel] = to_eight_bits(samples[channel], @header.depth)
+  }
+
+  rgb = Color { red: levels[0], green: levels[1], blue: levels[2] }
+  match @header.kind {
+    :gray => (gray(levels[0]), @opacity_of(samples[..1]))
+    :rgb => (rgb, @opacity_of(samples[..3]))
+    :gray_alpha => (gray(levels[0]), levels[1])
+    :rgb_alpha => (rgb, levels[3])
+    :indexed => {
+      index = samples[0]
+      [red, green, blue] = @palette.slice(3 * index, 3 * index + 3) else fail Problem.bad_palette
+      (Color { red, green, blue }, @transparency.get(index) else 255)
+    }
+  }
+}
+
+// A file with no alpha channel may name one color that's transparent.
+fn Chunks.opacity_of(self, samples: [Int]) -> u8 {
+  for channel, value in samples {
+    key = @transparency.be16(2 * channel) else return 255
+    if key != value { return 255 }
+  }
+
+  0
+}
+
+fn sample(row: [u8], index: Int, depth: Int) -> Int {
+  if depth == 16 { return row.load_be16(2 * index) }
+  bit = index * depth
+  (Int(row[bit / 8]) >> (8 - depth - bit % 8)) & ((1 << depth) - 1)
+}
+
+fn to_eight_bits(value: Int, depth: Int) -> u8 {
+  u8(if depth >= 8 { value >> (depth - 8) } else { value * 255 / ((1 << depth) - 1) })
+}
+
+pub fn encode(source: Picture) -> List<u8> {
+  var header = List<u8>()
+  header.put_be32(u32(source.width))
+  header.put_be32(u32(source.height))
+  header.extend([8, Kind.rgb.code, 0, 0, 0])
+
+  // Rows aren't filtered, since tiles repeat exactly and compress best as they are.
+  var data = List<u8>()
+  for row in source.pixels.chunks(source.width) {
+    data.push(0)
+    for color in row { data.extend([color.red, color.green, color.blue]) }
+  }
+
+  var file = copy signature[..]
+  put_chunk(edit file, "IHDR", header)
+  for piece in gzip.compress(data, :zlib).chunks(1 << 20) { put_chunk(edit file, "IDAT", piece) }
+  put_chunk(edit file, "IEND", [])
+  file
+}
+
+fn put_chunk(edit file: List<u8>, name: Str, body: [u8]) {
+  file.put_be32(u32(body.size))
+  file.extend(name)
+  file.extend(body)
+  file.put_be32(crc.crc32(crc.crc32(0, name), body))
+}
