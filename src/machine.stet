@@ -1,0 +1,33 @@
+// The imaginary machine: what it stores, and how it draws a screen from that.
+
+import ./picture { Color, Picture }
+import ./tile { Flip, Spot, Tile, side }
+
+pub const max_tiles = 256
+
+pub type TileCount = Int where 1 <= it <= max_tiles
+pub type TileSet = List<Tile> where 1 <= it.size <= max_tiles
+
+// What the machine shows in one cell of a screen.
+pub data Placement { tile: u8, flip: Flip, paper: Color, ink: Color }
+
+pub fn Placement.color_at(self, tiles: [Tile], spot: Spot) -> Color {
+  require @tile < tiles.size
+
+  if tile.has_ink(tiles[@tile], @flip.source_of(spot)) { @ink } else { @paper }
+}
+
+// A number of cells across or down. The limit is that of a picture.
+pub type CellCount = Int where 1 <= it < 1 << 28
+
+// The cells are in rows, from the top left.
+pub data Screen { columns: CellCount, rows: CellCount, cells: List<Placement> }
+  where cells.size == columns * rows
+
+pub fn Screen.draw(self, tiles: [Tile]) -> Picture {
+  require every cell in @cells { cell.tile < tiles.size }
+
+  picture.paint(@columns * side, @rows * side, (x, y) => {
+    @cells[y / side * @columns + x / side].color_at(tiles, y % side * side + x % side)
+  })
+}
