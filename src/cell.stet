@@ -1,0 +1,116 @@
+// The cells of the artist's pictures, and the best two colors for each.
+
+import arrays
+import parallel
+import ./machine { Placement }
+import ./picture { Color, Picture }
+import ./shade { Shade }
+import ./tile { Pose, Tile, bit_for, has_ink, side }
+
+// `pattern` in `paper` and `ink` is how the cell would look with a tile of its own. That's exactly
+// its pixels, unless it has extra colors.
+pub data Cell {
+  pixels: [Color; 64],
+  paper: Color,
+  ink: Color,
+  pattern: Tile,
+  has_extra_colors: Bool,
+}
+
+// Returns a picture's cells, in rows from the top left.
+pub fn cut(source: Picture) -> List<Cell> {
+  require source.width % side == 0, source.height % side == 0
+
+  columns = source.width / side
+  parallel.filled_by(columns * (source.height / side), index => {
+    (left, top) = (index % columns * side, index / columns * side)
+    var pixels = [picture.black; 64]
+    for spot in 0..64 {
+      pixels[spot] = source.at(left + spot % side, top + spot / side)
+    }
+
+    Cell.of(pixels)
+  })
+}
+
+pub fn Cell.of(pixels: [Color; 64]) -> Cell {
+  paper = pixels[0]
+  ink = pixels.first_where(color => color != paper) else paper
+  if pixels.any(color => color != paper and color != ink) { return reduce_colors(pixels) }
+  pattern = pattern_where(spot => pixels[spot] != paper)
+  Cell { pixels, paper, ink, pattern, has_extra_colors: false }
+}
+
+// A flat cell has one color, so it needs no tile of its own.
+pub fn Cell.is_flat(self) -> Bool { @paper == @ink }
+
+pub fn Cell.shades(self) -> [Shade; 64] { arrays.map(@pixels, color => Shade.of(color)) }
+
+// Shows a tile in this cell's two colors.
+pub fn Cell.place(self, index: u8, pose: Pose) -> Placement {
+  (paper, ink) = if pose.is_inverted { (@ink, @paper) } else { (@paper, @ink) }
+  Placement { tile: index, flip: pose.flip, paper, ink }
+}
+
+fn pattern_where(is_ink: fn(Int) -> Bool) -> Tile {
+  var pattern: Tile = 0
+  for spot in 0..64 {
+    pattern |= if is_ink(spot) { bit_for(spot) } else { 0 }
+  }
+
+  pattern
+}
+
+const every_spot = u64.max_value()
+const clustering_rounds = 3
+
+// Splits the pixels into two clusters, starting from two that are far apart. Each cluster has
+// the pixel that it's gathered around, so neither is ever empty.
+fn reduce_colors(pixels: [Color; 64]) -> Cell {
+  shades = arrays.map(pixels, color => Shade.of(color))
+  var paper = farthest_from(mean(shades, every_spot), shades)
+  var ink = farthest_from(shades[paper], shades)
+  var pattern = nearer_to_ink(shades, paper, ink)
+  for _ in 0..clustering_rounds {
+    (paper, ink) = (most_typical(shades, ~pattern), most_typical(shades, pattern))
+    previous = replace(edit pattern, nearer_to_ink(shades, paper, ink))
+    if pattern == previous { break }
+  }
+
+  Cell { pixels, paper: pixels[paper], ink: pixels[ink], pattern, has_extra_colors: true }
+}
+
+fn nearer_to_ink(shades: [Shade; 64], paper: Int, ink: Int) -> Tile {
+  pattern_where(
+    spot => shades[spot].squared_distance(shades[ink])
+      < shades[spot].squared_distance(shades[paper])
+  )
+}
+
+fn farthest_from(origin: Shade, shades: [Shade; 64]) -> Int {
+  shades.find_max_by(other => other.squared_distance(origin)) else panic("a cell has pixels")
+}
+
+fn mean(shades: [Shade; 64], spots: Tile) -> Shade {
+  require spots != 0
+
+  var total = Shade {}
+  for spot in 0..64 {
+    total = total.plus(shades[spot].times(F32(Int(has_ink(spots, spot)))))
+  }
+
+  total.times(1.0 / F32(spots.count_ones()))
+}
+
+// Returns the one of these spots whose color is nearest to their average. The average itself
+// would be a color that the artist never used.
+fn most_typical(shades: [Shade; 64], spots: Tile) -> Int {
+  average = mean(shades, spots)
+  var best = 0, least = F32.infinity()
+  for spot in 0..64 {
+    distance = if has_ink(spots, spot) { shades[spot].squared_distance(average) } else { least }
+    if distance < least { (best, least) = (spot, distance) }
+  }
+
+  best
+}

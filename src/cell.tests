@@ -1,0 +1,41 @@
+import ./picture { gray }
+
+fn cell_where(color_at: fn(Int) -> Color) -> Cell {
+  cut(picture.paint(8, 8, (x, y) => color_at(8 * y + x)))[0]
+}
+
+fn Cell.as_drawn(self, spot: Int) -> Color {
+  if has_ink(@pattern, spot) { @ink } else { @paper }
+}
+
+test "a cell of one or two colors is kept exactly" (pattern: Tile, first: Color, second: Color) {
+  cell = cell_where(spot => if has_ink(pattern, spot) { first } else { second })
+  expect not cell.has_extra_colors
+  expect cell.is_flat() == (first == second or pattern == 0 or ~pattern == 0)
+  for spot in 0..64 { expect cell.as_drawn(spot) == cell.pixels[spot] }
+}
+
+test "a cell of more colors gets two of its own" (pixels: [Color; 64]) {
+  cell = Cell.of(pixels)
+  expect cell.has_extra_colors == (Set.of(pixels).size > 2)
+  expect pixels.has(cell.paper) and pixels.has(cell.ink)
+  expect cell.is_flat() == (Set.of(pixels).size == 1)
+  expect cell.is_flat() or (cell.pattern != 0 and ~cell.pattern != 0)
+}
+
+test "a stray third color joins the nearer of the other two" {
+  cell = cell_where(spot => gray(if spot == 0 { 255 } else if spot < 32 { 200 } else { 10 }))
+  for spot in 0..64 {
+    expect cell.as_drawn(spot) == gray(if spot < 32 { 200 } else { 10 })
+  }
+}
+
+test "colors that differ by the least amount are still told apart" {
+  cell = cell_where(spot => Color { red: 255, green: 255, blue: u8(255 - spot % 3) })
+  expect cell.has_extra_colors and not cell.is_flat()
+}
+
+test "cells are cut in rows" {
+  cells = cut(picture.paint(24, 16, (x, y) => gray(u8(x / 8 + 10 * (y / 8)))))
+  expect cells.map(cell => cell.paper.red) == [0, 1, 2, 10, 11, 12]
+}

@@ -1,0 +1,37 @@
+// Colors as points in a space where distance is roughly how different they look.
+
+import ./picture { Color }
+
+pub data Shade { red: F32 = 0.0, green: F32 = 0.0, blue: F32 = 0.0 }
+
+// The eye is most sensitive to green, and least to blue. Black and white are about 1 apart.
+pub fn Shade.of(color: Color) -> Shade {
+  Shade {
+    red: F32(color.red) * (0.53 / 255.0),
+    green: F32(color.green) * (0.74 / 255.0),
+    blue: F32(color.blue) * (0.41 / 255.0),
+  }
+}
+
+pub fn Shade.plus(self, other: Shade) -> Shade {
+  Shade { red: @red + other.red, green: @green + other.green, blue: @blue + other.blue }
+}
+
+pub fn Shade.minus(self, other: Shade) -> Shade {
+  Shade { red: @red - other.red, green: @green - other.green, blue: @blue - other.blue }
+}
+
+pub fn Shade.times(self, factor: F32) -> Shade {
+  Shade { red: @red * factor, green: @green * factor, blue: @blue * factor }
+}
+
+pub fn Shade.dot(self, other: Shade) -> F32 {
+  @red * other.red + @green * other.green + @blue * other.blue
+}
+
+pub fn Shade.squared_distance(self, other: Shade) -> F32 {
+  difference = @minus(other)
+  difference.dot(difference)
+}
+
+expect 0.99 < Shade.of(picture.black).squared_distance(Shade.of(picture.white)) < 1.01
