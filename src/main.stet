@@ -4,22 +4,39 @@ import cli
 import io
 import system
 import ./formats
+import ./machine { TileCount, max_tiles }
+import ./outputs
 import ./png
+import ./squeeze { Refusal, Settings, Source }
+import ./tile { side }
 
 const program = "tilesqueeze"
 
 // Fits pictures into one small set of 8x8 tiles.
 type Command =
+  | pack(Pack)  // write a tile set for the pictures, and a map and a preview of each
   | draw(tiles: cli.File, map: cli.File, DrawOptions)  // draw a screen as the machine would
+
+data Pack {
+  pictures: List<cli.File> where it.size > 0,
+  out: cli.File,                 // the folder to write to
+  tiles: TileCount = max_tiles,  // the most tiles to use
+}
 
 data DrawOptions {
   out: cli.File,  // the PNG file to write
 }
 
 Command is cli.Cli
+
+Pack is cli.Cli {
+  pictures as "PICTURE", out as "-o --out FOLDER", tiles as "-t --tiles N"
+}
+
 DrawOptions is cli.Cli { out as "-o --out FILE" }
 
 table Outcome | exit_code: u8 {
+  refused     | 1
   bad_input   | 2
   not_written | 3
 }
@@ -45,6 +62,70 @@ fn refuse_to_overwrite(inputs: [cli.File], output: Path) {
   }
 }
 
+fn read_image(file: cli.File) -> png.Image {
+  png.decode(read_file(file)) catch png.Problem(problem) { fail bad_file(file, problem.message) }
+}
+
+fn read_source(file: cli.File) -> Source {
+  image = read_image(file)
+  (width, height) = (image.picture.width, image.picture.height)
+  if width % side != 0 or height % side != 0 {
+    fail bad_file(file, "it's {width}x{height}, but both sides have to be multiples of {side}")
+  }
+
+  if image.opacity.find_where(level => level != 255) is some(at) {
+    fail bad_file(
+      file,
+      "the pixel at {at % width},{at / width} is transparent, which the machine can't show",
+    )
+  }
+
+  Source { picture: image.picture }
+}
+
+// Returns the name that each picture's outputs start with. Case doesn't tell two names apart,
+// since it doesn't on some disks.
+fn output_names(pictures: [cli.File]) -> List<Text> {
+  var names = List<Text>(), taken = Set<Text>()
+  for file in pictures {
+    (whole, last) = file.text().cut_last('/')
+    (name, _) = (last else whole).cut_last('.')
+    if not taken.add(name.lower_ascii()) {
+      fail bad_file(file, "another picture has the same name, so their outputs would clash")
+    }
+
+    names.push(name)
+  }
+
+  names
+}
+
+fn save_outputs(folder: Path, files: [outputs.File], inputs: [cli.File]) {
+  for file in files { refuse_to_overwrite(inputs, "{folder}/{file.name}") }
+  {
+    io.make_folders(folder)
+    for file in files { io.save("{folder}/{file.name}", file.contents) }
+  } catch e {
+    fail file_failure(:not_written, e)
+  }
+}
+
+fn explain(refusal: Refusal, budget: TileCount) -> Text {
+  match refusal {
+    :too_many_patterns(count) => "the pictures need {count} tiles, but the budget is {budget}"
+  }
+}
+
+fn pack(options: Pack) {
+  names = output_names(options.pictures)
+  sources = options.pictures.map(file => read_source(file))
+  squeezed = squeeze.squeeze(sources, Settings { budget: options.tiles }) catch refusal {
+    fail Failure { outcome: :refused, message: explain(refusal, options.tiles) }
+  }
+
+  save_outputs(options.out.path(), outputs.files(names, squeezed), options.pictures)
+}
+
 fn draw(tiles_file: cli.File, map_file: cli.File, out: Path) {
   tiles = formats.decode_tiles(read_file(tiles_file)) catch formats.Problem(problem) {
     fail bad_file(tiles_file, problem.message)
@@ -60,6 +141,7 @@ fn draw(tiles_file: cli.File, map_file: cli.File, out: Path) {
 
 fn run(command: Command) {
   match command {
+    :pack(options) => pack(options)
     :draw(tiles, map, options) => draw(tiles, map, options.out.path())
   }
 }

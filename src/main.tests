@@ -2,7 +2,10 @@
 import server/scenarios { CommandResult, read_file_bytes, run_command, write_file }
 import ./machine { Placement, Screen, TileSet }
 import ./picture { Picture, black, white }
-import ./tile { Flip }
+import ./samples { random_patterns, strip_of }
+
+// 16x8 and black, with the pixel at 9,2 half transparent.
+const clear_png: [u8] = embed "../test/clear.png"
 
 fn with_tool(scene: fn()) { scenarios.run(main, autostart: false, scene) }
 
@@ -42,5 +45,64 @@ test "draw says what's wrong with its files" with scenarios {
     expect run_command("draw dots.bin dots.map -o ./dots.map")
       == failure(2, "dots.map: an output would overwrite it")
     expect run_command("draw dots.bin dots.map -o no/x.png").exit_code == 3
+  })
+}
+
+fn write_picture(path: Str, art: Picture) { write_file(path, png.encode(art)) }
+
+// Checks that the written map and tiles give the written preview, and returns it.
+fn checked_preview(name: Str) -> Picture {
+  expect run_command("draw out/tiles.bin out/{name}.map -o drawn.png") == CommandResult {}
+  preview = saved_picture("out/{name}.preview.png")
+  expect saved_picture("drawn.png") == preview
+  preview
+}
+
+test "pack shares tiles between pictures" with scenarios {
+  with_tool(() => {
+    patterns = random_patterns(3)
+    (title, credits) = (strip_of(patterns), strip_of([~patterns[1], 0]))
+    write_picture("title.png", title)
+    write_picture("the.end.png", credits)
+    expect run_command("pack ./title.png the.end.png -o out --tiles 3").exit_code == 0
+    expect saved("out/tiles.bin").size == 3 * 8
+    expect checked_preview("title") == title and checked_preview("the.end") == credits
+    expect saved_picture("out/tiles.png").width == 16 * 9 + 1
+  })
+}
+
+test "pack refuses pictures that aren't screens" with scenarios {
+  with_tool(() => {
+    write_picture("odd.png", picture.paint(8, 12, (_, _) => black))
+    write_file("text.png", "hello")
+    write_file("clear.png", clear_png)
+    expect run_command("pack odd.png -o out")
+      == failure(2, "odd.png: it's 8x12, but both sides have to be multiples of 8")
+    expect run_command("pack text.png -o out") == failure(2, "text.png: it isn't a PNG file")
+    expect run_command("pack clear.png -o out")
+      == failure(2, "clear.png: the pixel at 9,2 is transparent, which the machine can't show")
+    expect read_file_bytes("out/tiles.bin") is none
+  })
+}
+
+test "pack needs a picture, and a budget from 1 to 256" with scenarios {
+  with_tool(() => {
+    write_picture("a.png", strip_of([1]))
+    for arguments in ["", "a.png --tiles 0", "a.png --tiles 257"] {
+      expect run_command("pack {arguments} -o out").exit_code == 2
+    }
+  })
+}
+
+test "pack never overwrites an input, or one output with another" with scenarios {
+  with_tool(() => {
+    write_picture("tiles.png", strip_of([1]))
+    expect run_command("pack tiles.png -o .")
+      == failure(2, "tiles.png: an output would overwrite it")
+    expect saved_picture("tiles.png") == strip_of([1]) and read_file_bytes("tiles.bin") is none
+    expect run_command("pack tiles.png old/Tiles.png -o out") == failure(
+      2,
+      "old/Tiles.png: another picture has the same name, so their outputs would clash",
+    )
   })
 }

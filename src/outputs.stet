@@ -1,0 +1,66 @@
+// The files that a job writes.
+
+import parallel
+import ./formats
+import ./machine { TileSet }
+import ./picture { Color, Picture }
+import ./png
+import ./squeeze { Squeezed }
+import ./tile { has_ink, side }
+
+pub data File { name: Text, contents: List<u8> }
+
+// `names` has a name for each screen.
+pub fn files(names: [Text], squeezed: Squeezed) -> List<File> {
+  tile_file = formats.encode_tiles(squeezed.tiles)
+  var all: List<File> = [
+    File { name: "tiles.bin", contents: tile_file },
+    File { name: "tiles.png", contents: png.encode(tile_sheet(squeezed.tiles)) },
+  ]
+
+  for_screens = parallel.filled_by(names.size, index => {
+    map_file = formats.encode_map(squeezed.screens[index], squeezed.tiles)
+    preview = draw_files(tile_file, map_file)
+    [
+      File { name: "{names[index]}.map", contents: map_file },
+      File { name: "{names[index]}.preview.png", contents: png.encode(preview) },
+    ]
+  })
+
+  for some_files in for_screens { all.extend(some_files) }
+  all
+}
+
+// A preview is drawn from the very bytes that are written, so it can't differ from them.
+fn draw_files(tile_file: [u8], map_file: [u8]) -> Picture {
+  tiles = formats.decode_tiles(tile_file) catch _ { panic("a new tile set can be read") }
+  screen = formats.decode_map(map_file, tiles) catch _ { panic("a new map can be read") }
+  screen.draw(tiles)
+}
+
+const sheet_columns = 16
+const grid_color = Color { red: 60, green: 70, blue: 120 }
+
+// Shows the tiles in order, in white on black, with a line around each.
+fn tile_sheet(tiles: TileSet) -> Picture {
+  pitch = side + 1
+  picture.paint(
+    sheet_columns * pitch + 1,
+    tiles.size.ceil_div(sheet_columns) * pitch + 1,
+    (x, y) => {
+      if x % pitch == 0 or y % pitch == 0 { return grid_color }
+      pattern = tiles.get(y / pitch * sheet_columns + x / pitch) else return grid_color
+      if has_ink(pattern, (y % pitch - 1) * side + x % pitch - 1) {
+        picture.white
+      } else {
+        picture.black
+      }
+    },
+  )
+}
+
+test "the sheet shows the seventeenth tile at the start of its second row" {
+  sheet = tile_sheet(List.filled(16, u64(0)) + [tile.bit_for(1)])
+  expect sheet.height == 19 and sheet.at(2, 10) == picture.white
+  expect sheet.pixels.count(color => color == picture.white) == 1
+}
