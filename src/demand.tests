@@ -1,0 +1,73 @@
+import ./picture { Color, black, white }
+import ./tile { has_ink }
+
+// The cost of drawing `pixels` with a pattern, worked out from each pair of errors.
+fn plain_cost(pixels: [Color; 64], paper: Color, ink: Color, pattern: Tile) -> F64 {
+  errors = List.filled_by(64, spot => {
+    Shade.of(if has_ink(pattern, spot) { ink } else { paper }).minus(Shade.of(pixels[spot]))
+  })
+
+  taps = [6.0, 4.0, 1.0, 0.0, 0.0, 0.0, 0.0, 0.0]
+  var total = 0.0
+  for a in 0..64 {
+    total += 0.2 * F64(errors[a].dot(errors[a]))
+    for b in 0..64 {
+      blur = taps[(a % 8 - b % 8).abs()] * taps[(a / 8 - b / 8).abs()] / 256.0
+      total += blur * F64(errors[a].dot(errors[b]))
+    }
+  }
+
+  total
+}
+
+fn demand_for(pattern: Tile) -> Demand {
+  pixels: [Shade; 64] =
+    arrays.filled_by(spot => Shade.of(if has_ink(pattern, spot) { white } else { black }))
+  Demand.of(pixels, Shade.of(black), Shade.of(white))
+}
+
+fn is_near(a: F64, b: F64) -> Bool { (a - b).abs() < 0.001 }
+
+test "a demand compares tiles as the pixels' errors do" (
+  pixels: [Color; 64],
+  paper: Color,
+  ink: Color,
+  a: Tile,
+  b: Tile,
+) {
+  demand = Demand.of(arrays.map(pixels, color => Shade.of(color)), Shade.of(paper), Shade.of(ink))
+  plain = plain_cost(pixels, paper, ink, a) - plain_cost(pixels, paper, ink, b)
+  expect is_near(demand.cost(a) - demand.cost(b), plain)
+}
+
+test "a sum of demands costs what its parts do" (a: Tile, b: Tile, pose: Pose, pattern: Tile) {
+  var sum = demand_for(a)
+  sum.add(demand_for(b), pose)
+  expect is_near(
+    sum.cost(pattern),
+    demand_for(a).cost(pattern) + demand_for(b).cost(pose.apply(pattern)),
+  )
+}
+
+test "no pose costs less than the best" (wanted: Tile, pattern: Tile, other: Pose) {
+  demand = demand_for(wanted)
+  best = demand.best_pose(pattern)
+  expect demand.cost(best.apply(pattern)) <= demand.cost(other.apply(pattern)) + 0.001
+}
+
+test "64 wrong pixels in a shifted dither are less noticeable than 24 in a clump" {
+  dither: Tile = 0xAA55_AA55_AA55_AA55
+  shifted = demand_for(dither).cost(~dither) - demand_for(dither).cost(dither)
+  clump = demand_for(0).cost(0x0000_7E7E_7E7E_0000) - demand_for(0).cost(0)
+  expect 0.0 < shifted < clump
+}
+
+test "improving a tile never makes it worse, and mends a stray pixel" (
+  wanted: Tile,
+  start: Tile,
+  spot: tile.Spot,
+) {
+  demand = demand_for(wanted)
+  expect demand.cost(demand.improve(start)) <= demand.cost(start) + 0.001
+  expect demand.improve(wanted ^ bit_for(spot)) == wanted
+}
