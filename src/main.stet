@@ -7,7 +7,7 @@ import ./formats
 import ./machine { TileCount, max_tiles }
 import ./outputs
 import ./png
-import ./squeeze { Refusal, Settings, Source }
+import ./squeeze { Settings, Source }
 import ./tile { side }
 
 const program = "tilesqueeze"
@@ -36,7 +36,6 @@ Pack is cli.Cli {
 DrawOptions is cli.Cli { out as "-o --out FILE" }
 
 table Outcome | exit_code: u8 {
-  refused     | 1
   bad_input   | 2
   not_written | 3
 }
@@ -110,19 +109,10 @@ fn save_outputs(folder: Path, files: [outputs.File], inputs: [cli.File]) {
   }
 }
 
-fn explain(refusal: Refusal, budget: TileCount) -> Text {
-  match refusal {
-    :too_many_patterns(count) => "the pictures need {count} tiles, but the budget is {budget}"
-  }
-}
-
 fn pack(options: Pack) {
   names = output_names(options.pictures)
   sources = options.pictures.map(file => read_source(file))
-  squeezed = squeeze.squeeze(sources, Settings { budget: options.tiles }) catch refusal {
-    fail Failure { outcome: :refused, message: explain(refusal, options.tiles) }
-  }
-
+  squeezed = squeeze.squeeze(sources, Settings { budget: options.tiles })
   save_outputs(options.out.path(), outputs.files(names, squeezed), options.pictures)
 }
 

@@ -1,0 +1,88 @@
+// Brings the number of tiles down to the budget, by giving up those that are missed least.
+
+import parallel
+import ./cell { Cell }
+import ./demand { Demand }
+import ./machine { TileCount }
+import ./search
+import ./shade { Shade }
+import ./tile { Pose, Tile, canonical }
+
+// Tiles, and for each the combined demand of the cells that use it.
+pub type Groups { pub readonly tiles: List<Tile>, demands: List<Demand> }
+
+// Gives each pattern a tile, which it shares only with its own poses.
+pub fn Groups.of(cells: [Cell]) -> Groups {
+  var groups = Groups { tiles: [], demands: [] }, positions = Map<Tile, Size>()
+  for member in cells {
+    if member.is_flat() { continue }
+    pattern = canonical(member.pattern)
+    position = positions.get_or_insert(pattern, groups.tiles.size)
+    if position == groups.tiles.size {
+      groups.tiles.push(pattern)
+      groups.demands.push(Demand {})
+    }
+
+    pose = tile.find_pose(pattern, member.pattern) else panic("a canonical tile has a pose")
+    groups.demands[position].add(
+      Demand.of(member.shades(), Shade.of(member.paper), Shade.of(member.ink)),
+      pose,
+    )
+  }
+
+  groups
+}
+
+pub fn Groups.shrink(edit self, budget: TileCount) {
+  claim @tiles.size <= budget
+
+  while @tiles.size > budget { @merge_cheapest(@tiles.size - budget) }
+}
+
+// The cells of group `from` could show the tile of group `into`, in this pose.
+data Merge { from: Size, into: Size, pose: Pose, extra_cost: F32 }
+
+fn Groups.possible_merges(self) -> List<Merge> {
+  others = search.best_other_tiles(@demands, @tiles)
+  parallel.filled_by(others.size, from => {
+    into = Int(others[from])
+    wanted = @demands[from]
+    pose = wanted.best_pose(@tiles[into])
+    extra_cost = wanted.cost(pose.apply(@tiles[into])) - wanted.cost(@tiles[from])
+    Merge { from, into, pose, extra_cost }
+  })
+}
+
+// A round removes only this fraction of the excess, since each merge changes what others cost.
+// The rounds get smaller as the merges get more painful.
+const excess_per_merge = 4
+
+type Fate = untouched | grown | removed
+
+// Always makes at least one merge.
+fn Groups.merge_cheapest(edit self, excess: Size) {
+  var merges = @possible_merges()
+  merges.sort_by(merge => merge.extra_cost)
+
+  var fates = List.filled(@tiles.size, Fate.untouched), left = excess.ceil_div(excess_per_merge)
+  for merge in merges[..excess] {
+    if left == 0 { break }
+
+    // The cost no longer holds if the group has grown, or the other tile has gone.
+    if fates[merge.from] is not :untouched or fates[merge.into] is :removed { continue }
+    @demands.edit_two(merge.into, merge.from, (edit into, edit from) => into.add(from, merge.pose))
+    (fates[merge.from], fates[merge.into]) = (:removed, :grown)
+    left -= 1
+  }
+
+  @tiles.parallel_each((position, edit pattern) => {
+    if fates[position] is :grown { pattern = @demands[position].improve(pattern) }
+  })
+
+  for position in reverse 0..fates.size {
+    if fates[position] is :removed {
+      _ = @tiles.swap_remove(position)
+      _ = @demands.swap_remove(position)
+    }
+  }
+}

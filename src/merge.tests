@@ -1,0 +1,37 @@
+import ./picture { gray }
+import ./samples { Stamp, picture_of, random_patterns, strip_of }
+
+fn survivors(art: picture.Picture, budget: TileCount) -> Set<Tile> {
+  var groups = Groups.of(cell.cut(art))
+  groups.shrink(budget)
+  Set.of(groups.tiles.map(pattern => canonical(pattern)))
+}
+
+fn as_set(patterns: [Tile]) -> Set<Tile> { Set.of(patterns.map(pattern => canonical(pattern))) }
+
+test "a near copy in any pose gives way to the commoner pattern" {
+  [a, b, c] = random_patterns(3) else panic("there are three")
+  near_a = tile.poses[each(0..8)].apply(a ^ tile.bit_for(27))
+  expect survivors(strip_of([near_a, b, a, c, a]), 3) == as_set([a, b, c])
+}
+
+test "a faint pattern gives way before bold ones that are nearly alike" {
+  [a, b] = random_patterns(2) else panic("there are two")
+  stamps = [Stamp { pattern: b, ink: gray(8) }, Stamp { pattern: a }, Stamp { pattern: a ^ 1 }]
+  expect survivors(picture_of(stamps, 3), 2) == as_set([a, a ^ 1])
+}
+
+test "a shared tile becomes what its cells have in common" {
+  shape: Tile = 0x0103_070F_1F3F_7F0F
+  flawed = [9, 20, 33, 46, 59].map(spot => shape ^ tile.bit_for(spot))
+  expect survivors(strip_of(flawed), 1) == as_set([shape])
+}
+
+type SmallBudget = Int where 1 <= it <= 8
+
+test "it stops at the budget, and not below" (patterns: List<Tile>, budget: SmallBudget) {
+  var groups = Groups.of(cell.cut(strip_of(patterns + [1])))
+  before = groups.tiles.size
+  groups.shrink(budget)
+  expect groups.tiles.size == min(before, budget)
+}
