@@ -3,8 +3,9 @@
 import arrays
 import parallel
 import ./machine { Placement }
-import ./picture { Color, Picture }
+import ./picture { Color }
 import ./shade { Shade }
+import ./source { Source }
 import ./tile { Pose, Tile, bit_for, has_ink, side }
 
 // `pattern` in `paper` and `ink` is how the cell would look with a tile of its own. That's exactly
@@ -15,21 +16,16 @@ pub data Cell {
   ink: Color,
   pattern: Tile,
   has_extra_colors: Bool,
+  is_protected: Bool = false,
 }
 
 // Returns a picture's cells, in rows from the top left.
-pub fn cut(source: Picture) -> List<Cell> {
-  require source.width % side == 0, source.height % side == 0
-
-  columns = source.width / side
-  parallel.filled_by(columns * (source.height / side), index => {
-    (left, top) = (index % columns * side, index / columns * side)
-    var pixels = [picture.black; 64]
-    for spot in 0..64 {
-      pixels[spot] = source.at(left + spot % side, top + spot / side)
-    }
-
-    Cell.of(pixels)
+pub fn cut(art: Source) -> List<Cell> {
+  parallel.filled_by(art.is_protected.size, index => {
+    (left, top) = (index % art.columns() * side, index / art.columns() * side)
+    pixels: [Color; 64] =
+      arrays.filled_by(spot => art.picture.at(left + spot % side, top + spot / side))
+    Cell { ..Cell.of(pixels), is_protected: art.is_protected[index] }
   })
 }
 

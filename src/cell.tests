@@ -1,7 +1,8 @@
 import ./picture { gray }
+import ./samples { source_of }
 
 fn cell_where(color_at: fn(Int) -> Color) -> Cell {
-  cut(picture.paint(8, 8, (x, y) => color_at(8 * y + x)))[0]
+  Cell.of(arrays.filled_by(spot => color_at(spot)))
 }
 
 fn Cell.as_drawn(self, spot: Int) -> Color {
@@ -36,6 +37,7 @@ test "colors that differ by the least amount are still told apart" {
 }
 
 test "cells are cut in rows" {
-  cells = cut(picture.paint(24, 16, (x, y) => gray(u8(x / 8 + 10 * (y / 8)))))
+  cells = cut(source_of(picture.paint(24, 16, (x, y) => gray(u8(x / 8 + 10 * (y / 8)))), [4]))
   expect cells.map(cell => cell.paper.red) == [0, 1, 2, 10, 11, 12]
+  expect cells.map(cell => cell.is_protected) == [false, false, false, false, true, false]
 }

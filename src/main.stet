@@ -7,8 +7,8 @@ import ./formats
 import ./machine { TileCount, max_tiles }
 import ./outputs
 import ./png
-import ./squeeze { Settings, Source }
-import ./tile { side }
+import ./source { Source }
+import ./squeeze { Refusal, Settings }
 
 const program = "tilesqueeze"
 
@@ -18,10 +18,16 @@ type Command =
   | draw(tiles: cli.File, map: cli.File, DrawOptions)  // draw a screen as the machine would
 
 data Pack {
-  pictures: List<cli.File> where it.size > 0,
+  inputs: Inputs,
   out: cli.File,                 // the folder to write to
   tiles: TileCount = max_tiles,  // the most tiles to use
 }
+
+type Inputs = List<Input> where it.size > 0, "name at least one picture"
+
+type Input =
+  | picture(cli.File)  // a PNG file whose sides are multiples of 8
+  | protect(cli.File)  // keep the cells that it marks in the picture before it
 
 data DrawOptions {
   out: cli.File,  // the PNG file to write
@@ -29,13 +35,13 @@ data DrawOptions {
 
 Command is cli.Cli
 
-Pack is cli.Cli {
-  pictures as "PICTURE", out as "-o --out FOLDER", tiles as "-t --tiles N"
-}
+Pack is cli.Cli { out as "-o --out FOLDER", tiles as "-t --tiles N" }
 
+Input is cli.Cli { picture as "PICTURE", protect as "-p --protect MASK" }
 DrawOptions is cli.Cli { out as "-o --out FILE" }
 
 table Outcome | exit_code: u8 {
+  refused     | 1
   bad_input   | 2
   not_written | 3
 }
@@ -65,21 +71,30 @@ fn read_image(file: cli.File) -> png.Image {
   png.decode(read_file(file)) catch png.Problem(problem) { fail bad_file(file, problem.message) }
 }
 
-fn read_source(file: cli.File) -> Source {
-  image = read_image(file)
-  (width, height) = (image.picture.width, image.picture.height)
-  if width % side != 0 or height % side != 0 {
-    fail bad_file(file, "it's {width}x{height}, but both sides have to be multiples of {side}")
+fn Input.file(self) -> cli.File {
+  match self {
+    :picture(file) | :protect(file) => file
+  }
+}
+
+fn read_sources(inputs: [Input]) -> List<Source> {
+  var sources = List<Source>()
+  for input in inputs {
+    {
+      match input {
+        :picture(file) => sources.push(Source.of(read_image(file)))
+        :protect(file) => {
+          edit latest =
+            sources.last() else fail bad_file(file, "a mask has to come after its picture")
+          latest.protect(read_image(file))
+        }
+      }
+    } catch source.Problem(problem) {
+      fail bad_file(input.file(), problem.message())
+    }
   }
 
-  if image.opacity.find_where(level => level != 255) is some(at) {
-    fail bad_file(
-      file,
-      "the pixel at {at % width},{at / width} is transparent, which the machine can't show",
-    )
-  }
-
-  Source { picture: image.picture }
+  sources
 }
 
 // Returns the name that each picture's outputs start with. Case doesn't tell two names apart,
@@ -109,11 +124,31 @@ fn save_outputs(folder: Path, files: [outputs.File], inputs: [cli.File]) {
   }
 }
 
+const max_cells_listed = 8
+
+fn explain(refusal: Refusal, pictures: [cli.File], budget: TileCount) -> Text {
+  match refusal {
+    :too_many_patterns(needed) =>
+      "the protected cells need {needed} tiles, but the budget is {budget}"
+    :extra_colors(cells) => {
+      listed = cells.first_items(max_cells_listed)
+        .map(at => "{pictures[at.source].text()} at {at.x},{at.y}")
+      more = if cells.size > listed.size { "; and {cells.size - listed.size} more" } else { "" }
+      "a protected cell can't have more than two colors: {listed.join("; ")}{more}"
+    }
+  }
+}
+
 fn pack(options: Pack) {
-  names = output_names(options.pictures)
-  sources = options.pictures.map(file => read_source(file))
-  squeezed = squeeze.squeeze(sources, Settings { budget: options.tiles })
-  save_outputs(options.out.path(), outputs.files(names, squeezed), options.pictures)
+  pictures = options.inputs.filter(input => input is :picture(_)).map(input => input.file())
+  names = output_names(pictures)
+  sources = read_sources(options.inputs)
+  squeezed = squeeze.squeeze(sources, Settings { budget: options.tiles }) catch refusal {
+    fail Failure { outcome: :refused, message: explain(refusal, pictures, options.tiles) }
+  }
+
+  inputs = options.inputs.map(input => input.file())
+  save_outputs(options.out.path(), outputs.files(names, squeezed), inputs)
 }
 
 fn draw(tiles_file: cli.File, map_file: cli.File, out: Path) {

@@ -3,6 +3,7 @@ import server/scenarios { CommandResult, read_file_bytes, run_command, write_fil
 import ./machine { Placement, Screen, TileSet }
 import ./picture { Picture, black, white }
 import ./samples { random_patterns, strip_of }
+import ./tile
 
 // 16x8 and black, with the pixel at 9,2 half transparent.
 const clear_png: [u8] = embed "../test/clear.png"
@@ -104,5 +105,47 @@ test "pack never overwrites an input, or one output with another" with scenarios
       2,
       "old/Tiles.png: another picture has the same name, so their outputs would clash",
     )
+  })
+}
+
+test "a mask protects the picture before it" with scenarios {
+  with_tool(() => {
+    [common, rare] = random_patterns(2) else panic("there are two")
+    write_picture("a.png", strip_of([common, common]))
+    write_picture("b.png", strip_of([rare, rare]))
+    write_picture("mask.png", strip_of([0, 1]))
+    expect run_command("pack a.png b.png --protect mask.png -t 1 -o out").exit_code == 0
+    expect checked_preview("b") == strip_of([rare, rare])
+    expect run_command("pack a.png --protect mask.png b.png -t 1 -o out").exit_code == 0
+    expect checked_preview("a") == strip_of([common, common])
+  })
+}
+
+test "a job that can't keep its protected cells is refused, and writes nothing" with scenarios {
+  with_tool(() => {
+    write_picture("two.png", strip_of(random_patterns(2)))
+    write_picture("ramp.png", picture.paint(16, 8, (x, _) => picture.gray(u8(x))))
+    write_picture("mask.png", strip_of([1, 1]))
+    expect run_command("pack two.png -p mask.png -t 1 -o out")
+      == failure(1, "the protected cells need 2 tiles, but the budget is 1")
+    expect run_command("pack two.png ramp.png -p mask.png -o out") == failure(
+      1,
+      "a protected cell can't have more than two colors: ramp.png at 0,0; ramp.png at 8,0",
+    )
+    expect read_file_bytes("out/tiles.bin") is none
+  })
+}
+
+test "a mask has to follow a picture of its size, and is never overwritten" with scenarios {
+  with_tool(() => {
+    write_picture("a.png", strip_of([1]))
+    write_picture("wide.png", strip_of([1, 1]))
+    write_picture("a.preview.png", strip_of([1]))
+    expect run_command("pack -p wide.png a.png -o out")
+      == failure(2, "wide.png: a mask has to come after its picture")
+    expect run_command("pack a.png -p wide.png -o out")
+      == failure(2, "wide.png: a mask has to be the size of its picture, 8x8")
+    expect run_command("pack a.png -p a.preview.png -o .")
+      == failure(2, "a.preview.png: an output would overwrite it")
   })
 }

@@ -8,32 +8,43 @@ import ./search
 import ./shade { Shade }
 import ./tile { Pose, Tile, canonical }
 
-// Tiles, and for each the combined demand of the cells that use it.
-pub type Groups { pub readonly tiles: List<Tile>, demands: List<Demand> }
+// Tiles, and for each the combined demand of the cells that use it. Protected cells need the first
+// `pinned` tiles, so those are never changed or removed.
+pub type Groups { pub readonly tiles: List<Tile>, pub readonly pinned: Size, demands: List<Demand> }
 
 // Gives each pattern a tile, which it shares only with its own poses.
 pub fn Groups.of(cells: [Cell]) -> Groups {
-  var groups = Groups { tiles: [], demands: [] }, positions = Map<Tile, Size>()
+  var positions = Map<Tile, Size>()
+  for member in cells {
+    if member.is_protected { add_pattern(edit positions, member) }
+  }
+
+  pinned = positions.size
+  for member in cells { add_pattern(edit positions, member) }
+
+  var demands = List.filled(positions.size, Demand {})
   for member in cells {
     if member.is_flat() { continue }
     pattern = canonical(member.pattern)
-    position = positions.get_or_insert(pattern, groups.tiles.size)
-    if position == groups.tiles.size {
-      groups.tiles.push(pattern)
-      groups.demands.push(Demand {})
-    }
-
+    position = positions.get(pattern) else panic("every pattern was added")
     pose = tile.find_pose(pattern, member.pattern) else panic("a canonical tile has a pose")
-    groups.demands[position].add(
+    demands[position].add(
       Demand.of(member.shades(), Shade.of(member.paper), Shade.of(member.ink)),
       pose,
     )
   }
 
-  groups
+  Groups { tiles: positions.keys(), pinned, demands }
+}
+
+fn add_pattern(edit positions: Map<Tile, Size>, member: Cell) {
+  if not member.is_flat() {
+    _ = positions.get_or_insert(canonical(member.pattern), positions.size)
+  }
 }
 
 pub fn Groups.shrink(edit self, budget: TileCount) {
+  require @pinned <= budget
   claim @tiles.size <= budget
 
   while @tiles.size > budget { @merge_cheapest(@tiles.size - budget) }
@@ -44,7 +55,8 @@ data Merge { from: Size, into: Size, pose: Pose, extra_cost: F32 }
 
 fn Groups.possible_merges(self) -> List<Merge> {
   others = search.best_other_tiles(@demands, @tiles)
-  parallel.filled_by(others.size, from => {
+  parallel.filled_by(others.size - @pinned, i => {
+    from = @pinned + i
     into = Int(others[from])
     wanted = @demands[from]
     pose = wanted.best_pose(@tiles[into])
@@ -76,7 +88,9 @@ fn Groups.merge_cheapest(edit self, excess: Size) {
   }
 
   @tiles.parallel_each((position, edit pattern) => {
-    if fates[position] is :grown { pattern = @demands[position].improve(pattern) }
+    if position >= @pinned and fates[position] is :grown {
+      pattern = @demands[position].improve(pattern)
+    }
   })
 
   for position in reverse 0..fates.size {

@@ -1,6 +1,8 @@
 // Pictures for the tests.
 import random
 import ./picture { Color, Picture, black, white }
+import ./png
+import ./source { Source }
 import ./tile { Tile, has_ink }
 
 // A cell that the machine could draw.
@@ -21,4 +23,13 @@ pub fn strip_of(patterns: [Tile]) -> Picture {
 pub fn random_patterns(count: Size, seed: Int = 1) -> List<Tile> {
   var rng = random.new(seed)
   List.filled_by(count, _ => rng.next())
+}
+
+pub fn opaque(art: Picture) -> png.Image {
+  png.Image { picture: art, opacity: List.filled(art.pixels.size, u8(255)) }
+}
+
+// `protected` has the numbers of the cells to protect.
+pub fn source_of(art: Picture, protected: [Int] = []) -> Source {
+  Source { picture: art, is_protected: List.filled_by(art.pixels.size / 64, i => protected.has(i)) }
 }

@@ -1,35 +1,72 @@
 // Turns pictures into one tile set, and a screen for each.
 
-import ./cell
+import ./cell { Cell }
 import ./layout
 import ./machine { Placement, Screen, TileCount, TileSet, max_tiles }
 import ./merge { Groups }
-import ./picture { Picture }
+import ./source { Source }
 import ./tile { side }
-
-// One of the artist's pictures.
-pub data Source { picture: Picture } where picture.width % side == 0 and picture.height % side == 0
-
-pub fn Source.columns(self) -> Int { @picture.width / side }
-
-pub fn Source.rows(self) -> Int { @picture.height / side }
 
 pub data Settings { budget: TileCount = max_tiles }
 
 // `patterns` is how many tiles it would have taken to give every cell its own pattern.
 pub data Squeezed { tiles: TileSet, screens: List<Screen>, patterns: Size }
 
-pub fn squeeze(sources: [Source], settings: Settings) -> Squeezed {
-  claim result.tiles.size <= settings.budget
+// A cell of one of the sources, by its top left pixel.
+pub data Location { source: Size, x: Int, y: Int }
 
-  cells = sources.flat_map(source => cell.cut(source.picture))
+// Why no tile set could keep the protected cells.
+pub type Refusal = extra_colors(cells: List<Location>) | too_many_patterns(needed: Size)
+
+pub fn squeeze(sources: [Source], settings: Settings) -> Squeezed {
+  claim if succeeds { result.tiles.size <= settings.budget }
+  claim if succeeds { keeps_protected_cells(sources, result) }
+
+  cells = cut_all(sources)
   var groups = Groups.of(cells)
+  if groups.pinned > settings.budget { fail Refusal.too_many_patterns(groups.pinned) }
   patterns = groups.tiles.size
   groups.shrink(settings.budget)
 
   // Flat cells can use any tile, but there has to be one.
   tiles: TileSet = if groups.tiles.is_empty() { [0] } else { groups.tiles }
-  Squeezed { tiles, screens: split_into_screens(layout.place_all(cells, tiles), sources), patterns }
+  screens = split_into_screens(layout.place_all(cells, tiles), sources)
+  squeezed = Squeezed { tiles, screens, patterns }
+  if not keeps_protected_cells(sources, squeezed) { panic("a protected cell was changed") }
+  squeezed
+}
+
+fn cut_all(sources: [Source]) -> List<Cell> {
+  var cells = List<Cell>(), impossible = List<Location>()
+  for number, art in sources {
+    for i, member in cell.cut(art) {
+      if member.is_protected and member.has_extra_colors {
+        impossible.push(Location {
+          source: number,
+          x: i % art.columns() * side,
+          y: i / art.columns() * side,
+        })
+      }
+
+      cells.push(member)
+    }
+  }
+
+  if not impossible.is_empty() { fail Refusal.extra_colors(impossible) }
+  cells
+}
+
+// This looks only at the artist's pixels and at what the machine draws.
+fn keeps_protected_cells(sources: [Source], squeezed: Squeezed) -> Bool {
+  for number, art in sources {
+    if not art.is_protected.has(true) { continue }
+    drawn = squeezed.screens[number].draw(squeezed.tiles)
+    for pixel, color in art.picture.pixels {
+      if drawn.pixels[pixel] != color and art.is_protected[art.cell_of(pixel)] { return false }
+    }
+  }
+
+  true
 }
 
 fn split_into_screens(placements: [Placement], sources: [Source]) -> List<Screen> {

@@ -1,9 +1,9 @@
-import ./picture { Color, gray }
-import ./samples { Stamp, picture_of, random_patterns, strip_of }
+import ./picture { Color, Picture, gray }
+import ./samples { Stamp, picture_of, random_patterns, source_of, strip_of }
 
 fn Squeezed.previews(self) -> List<Picture> { @screens.map(screen => screen.draw(@tiles)) }
 
-fn sources_of(pictures: [Picture]) -> List<Source> { pictures.map(art => Source { picture: art }) }
+fn sources_of(pictures: [Picture]) -> List<Source> { pictures.map(art => source_of(art)) }
 
 // A cell that uses one of a few tiles, in any pose and any colors.
 data Use { choice: u8, pose: tile.Pose, paper: Color, ink: Color }
@@ -40,8 +40,84 @@ test "one pattern too many changes only the two cells that then share a tile" {
   art = strip_of(random_patterns(257))
   squeezed = squeeze(sources_of([art]), Settings {})
   expect squeezed.tiles.size == 256 and squeezed.patterns == 257
-  drawn = cell.cut(squeezed.previews()[0])
+  drawn = cell.cut(source_of(squeezed.previews()[0]))
   var changed = 0
-  for i, original in cell.cut(art) { changed += Int(original.pixels != drawn[i].pixels) }
+  for i, original in cell.cut(source_of(art)) { changed += Int(original.pixels != drawn[i].pixels) }
   expect changed == 2
+}
+
+// A cell that's near to one of a few tiles, and may have a pixel of a third color.
+data Sketch { use: Use, flaw: tile.Spot?, stray: Color?, is_protected: Bool }
+
+fn sketch(sketches: [Sketch], tiles: [tile.Tile]) -> Source {
+  var art = picture_of(sketches.map(one => one.use.stamp(tiles)), 2)
+  for i, one in sketches {
+    corner = i / 2 * 128 + i % 2 * 8
+    if one.flaw is some(spot) { art.pixels[corner + spot / 8 * 16 + spot % 8] = one.use.ink }
+    if one.stray is some(color) and one.use.choice % 4 == 3 { art.pixels[corner] = color }
+  }
+
+  Source { picture: art, is_protected: sketches.map(one => one.is_protected) }
+}
+
+fn pixels_of(art: Picture, index: Int) -> List<Color> {
+  List.filled_by(64, spot => art.at(index % 2 * 8 + spot % 8, index / 2 * 8 + spot / 8))
+}
+
+// Whether one cell is another, flipped and recolored. This knows nothing of tiles.
+fn has_same_shape(a: [Color], b: [Color]) -> Bool {
+  [(0, 0), (7, 0), (0, 7), (7, 7)].any(((x, y)) => {
+    flipped = List.filled_by(64, i => b[(i / 8 - y).abs() * 8 + (i % 8 - x).abs()])
+    a.map(color => color == a[0]) == flipped.map(color => color == flipped[0])
+  })
+}
+
+test "protected cells are exact, and a job is only refused if they can't be" (
+  tiles: [tile.Tile; 6],
+  screens: [[Sketch; 4]; 3],
+  count: u8,
+) {
+  sources = screens.map(four => sketch(four, tiles))
+  budget = 1 + count % 8
+  var shapes = List<List<Color>>(), has_extra_colors = false
+  for art in sources {
+    for i, is_protected in art.is_protected {
+      pixels = pixels_of(art.picture, i)
+      if not is_protected or Set.of(pixels).size == 1 { continue }
+      if Set.of(pixels).size > 2 { has_extra_colors = true }
+      if not shapes.any(shape => has_same_shape(shape, pixels)) { shapes.push(pixels) }
+    }
+  }
+
+  if has_extra_colors {
+    expect squeeze(sources, Settings { budget }) fails :extra_colors(_)
+  } else if shapes.size > budget {
+    expect squeeze(sources, Settings { budget }) fails :too_many_patterns(_)
+  } else {
+    squeezed = squeeze(sources, Settings { budget })
+    expect squeezed.tiles.size <= budget
+    for number, preview in squeezed.previews() {
+      for i, is_protected in sources[number].is_protected {
+        if is_protected {
+          expect pixels_of(preview, i) == pixels_of(sources[number].picture, i)
+        }
+      }
+    }
+  }
+}
+
+test "protected cells may use the whole budget, but no more" {
+  art = strip_of(random_patterns(300))
+  squeezed = squeeze([source_of(art, List.filled_by(256, i => 44 + i))], Settings {})
+  expect squeezed.previews()[0].pixels.last_items(256 * 8) == art.pixels.last_items(256 * 8)
+  expect squeeze(
+    [source_of(art, List.filled_by(257, i => i))],
+    Settings {},
+  ) fails :too_many_patterns(257)
+}
+
+test "the last check notices one wrong pixel, if it's protected" {
+  squeezed = squeeze([source_of(strip_of([5, 6]))], Settings {})
+  expect keeps_protected_cells([source_of(strip_of([5, 7]), [0])], squeezed)
+  expect not keeps_protected_cells([source_of(strip_of([5, 7]), [1])], squeezed)
 }
