@@ -6,7 +6,7 @@ import ./machine { Placement }
 import ./picture { Color }
 import ./shade { Shade }
 import ./source { Source }
-import ./tile { Pose, Tile, bit_for, has_ink, side }
+import ./tile { Flip, Pose, Tile, bit_for, has_ink, side }
 
 // `pattern` in `paper` and `ink` is how the cell would look with a tile of its own. That's exactly
 // its pixels, unless it has extra colors.
@@ -46,6 +46,24 @@ pub fn Cell.shades(self) -> [Shade; 64] { arrays.map(@pixels, color => Shade.of(
 pub fn Cell.place(self, index: u8, pose: Pose) -> Placement {
   (paper, ink) = if pose.is_inverted { (@ink, @paper) } else { (@paper, @ink) }
   Placement { tile: index, flip: pose.flip, paper, ink }
+}
+
+// Shows the cell in one color, for which any tile will do.
+pub fn Cell.place_flat(self) -> Placement {
+  color = if @is_flat() { @paper } else { @pixels[most_typical(@shades(), every_spot)] }
+  Placement { tile: 0, flip: Flip {}, paper: color, ink: color }
+}
+
+// Gives a placement the two of this cell's colors that best suit its pattern.
+pub fn Cell.recolor(self, placed: Placement, tiles: [Tile]) -> Placement {
+  pattern = placed.pattern(tiles)
+  if pattern == 0 or pattern == every_spot { return @place_flat() }
+  shades = @shades()
+  Placement {
+    ..placed,
+    paper: @pixels[most_typical(shades, ~pattern)],
+    ink: @pixels[most_typical(shades, pattern)],
+  }
 }
 
 fn pattern_where(is_ink: fn(Int) -> Bool) -> Tile {

@@ -54,6 +54,19 @@ pub simd fn dot(a: Plane, b: Plane) -> F32 {
   ((sums[0] + sums[4]) + (sums[1] + sums[5])) + ((sums[2] + sums[6]) + (sums[3] + sums[7]))
 }
 
+pub fn cost_of_errors(errors: [Shade; 64]) -> F32 {
+  var total = F32(0)
+  for plane in [
+    arrays.map(errors, e => e.red),
+    arrays.map(errors, e => e.green),
+    arrays.map(errors, e => e.blue),
+  ] {
+    total += dot(plane, notice(plane))
+  }
+
+  total
+}
+
 const row_signs: [[F32; 8]; 256] = arrays.filled_by(row => arrays.filled_by(x => {
   if (row >> (7 - x)) % 2 == 1 { 1.0 } else { -1.0 }
 }))

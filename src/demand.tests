@@ -40,6 +40,11 @@ test "a demand compares tiles as the pixels' errors do" (
   expect is_near(demand.cost(a) - demand.cost(b), plain)
 }
 
+test "the cost of errors is the plain version's" (pixels: [Color; 64]) {
+  errors = arrays.map(pixels, color => Shade.of(color))
+  expect is_near(cost_of_errors(errors), plain_cost(pixels, black, black, 0))
+}
+
 test "a sum of demands costs what its parts do" (a: Tile, b: Tile, pose: Pose, pattern: Tile) {
   var sum = demand_for(a)
   sum.add(demand_for(b), pose)

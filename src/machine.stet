@@ -11,6 +11,15 @@ pub type TileSet = List<Tile> where 1 <= it.size <= max_tiles
 // What the machine shows in one cell of a screen.
 pub data Placement { tile: u8, flip: Flip, paper: Color, ink: Color }
 
+pub fn Placement.is_flat(self) -> Bool { @paper == @ink }
+
+// Returns where the cell has ink.
+pub fn Placement.pattern(self, tiles: [Tile]) -> Tile {
+  require @tile < tiles.size
+
+  @flip.apply(tiles[@tile])
+}
+
 pub fn Placement.color_at(self, tiles: [Tile], spot: Spot) -> Color {
   require @tile < tiles.size
 

@@ -1,7 +1,7 @@
 // Turns pictures into one tile set, and a screen for each.
 
 import ./cell { Cell }
-import ./layout
+import ./layout { Layout }
 import ./machine { Placement, Screen, TileCount, TileSet, max_tiles }
 import ./merge { Groups }
 import ./source { Source }
@@ -29,9 +29,11 @@ pub fn squeeze(sources: [Source], settings: Settings) -> Squeezed {
   groups.shrink(settings.budget)
 
   // Flat cells can use any tile, but there has to be one.
-  tiles: TileSet = if groups.tiles.is_empty() { [0] } else { groups.tiles }
-  screens = split_into_screens(layout.place_all(cells, tiles), sources)
-  squeezed = Squeezed { tiles, screens, patterns }
+  var layout = Layout.of(cells, if groups.tiles.is_empty() { [0] } else { groups.tiles })
+  if patterns > settings.budget { layout.refine(cells, groups.pinned) }
+
+  screens = split_into_screens(layout.placements, sources)
+  squeezed = Squeezed { tiles: layout.tiles, screens, patterns }
   if not keeps_protected_cells(sources, squeezed) { panic("a protected cell was changed") }
   squeezed
 }
