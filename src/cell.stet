@@ -2,11 +2,13 @@
 
 import arrays
 import parallel
+import ./demand { Demand }
+import ./lines { Crossing }
 import ./machine { Placement }
 import ./picture { Color }
 import ./shade { Shade }
 import ./source { Source }
-import ./tile { Flip, Pose, Tile, bit_for, has_ink, side }
+import ./tile { Flip, Pose, Spot, Tile, bit_for, has_ink, side }
 
 // `pattern` in `paper` and `ink` is how the cell would look with a tile of its own. That's exactly
 // its pixels, unless it has extra colors.
@@ -17,6 +19,8 @@ pub data Cell {
   pattern: Tile,
   has_extra_colors: Bool,
   is_protected: Bool = false,
+  is_odd: Bool = false,  // Odd and even cells alternate, like the squares of a chessboard.
+  crossings: List<Crossing> = [],
 }
 
 // Returns a picture's cells, in rows from the top left.
@@ -25,7 +29,12 @@ pub fn cut(art: Source) -> List<Cell> {
     (left, top) = (index % art.columns() * side, index / art.columns() * side)
     pixels: [Color; 64] =
       arrays.filled_by(spot => art.picture.at(left + spot % side, top + spot / side))
-    Cell { ..Cell.of(pixels), is_protected: art.is_protected[index] }
+    Cell {
+      ..Cell.of(pixels),
+      is_protected: art.is_protected[index],
+      is_odd: (left + top) / side % 2 == 1,
+      crossings: lines.crossings_at(art.picture, left, top),
+    }
   })
 }
 
@@ -41,6 +50,42 @@ pub fn Cell.of(pixels: [Color; 64]) -> Cell {
 pub fn Cell.is_flat(self) -> Bool { @paper == @ink }
 
 pub fn Cell.shades(self) -> [Shade; 64] { arrays.map(@pixels, color => Shade.of(color)) }
+
+// The cell's demand in these colors. Wherever a line leaves the cell, it also asks for the same
+// error as the neighbor has at the line's other end, so that the two still meet.
+pub fn Cell.demand(
+  self,
+  paper: Color,
+  ink: Color,
+  line_weight: F32,
+  neighbor_error: fn(Crossing) -> Shade,
+) -> Demand {
+  shades = @shades()
+  (paper_shade, ink_shade) = (Shade.of(paper), Shade.of(ink))
+  var wanted = Demand.of(shades, paper_shade, ink_shade)
+  for spot in lines.edge_spots {
+    wanted.insist(spot, shades[spot], paper_shade, ink_shade, lines.stub_share * line_weight)
+  }
+
+  for crossing in @crossings {
+    target = shades[crossing.spot].plus(neighbor_error(crossing))
+    wanted.insist(crossing.spot, target, paper_shade, ink_shade, line_weight)
+  }
+
+  wanted.scale(@prominence())
+  wanted
+}
+
+// The same error shows more in a sparse cell, such as a thin line or a star, than in a busy one.
+pub fn Cell.prominence(self) -> F32 {
+  rarer_pixels = min(@pattern.count_ones(), (~@pattern).count_ones())
+  36.0 / F32(4 + rarer_pixels)
+}
+
+// How a placement changes one of the cell's pixels.
+pub fn Cell.error_at(self, placed: Placement, tiles: [Tile], spot: Spot) -> Shade {
+  Shade.of(placed.color_at(tiles, spot)).minus(Shade.of(@pixels[spot]))
+}
 
 // Shows a tile in this cell's two colors.
 pub fn Cell.place(self, index: u8, pose: Pose) -> Placement {

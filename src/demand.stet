@@ -1,7 +1,7 @@
 // How noticeable it is to draw a cell with one tile or another.
 //
 // Call the error at each pixel e. The cost of those errors is e · notice(e), where `notice` adds a
-// blurred copy, since the eye averages fine detail. So a clump of wrong pixels costs several times
+// blurred copy, since the eye averages fine detail. So a clump of wrong pixels costs many times
 // as much as the same number in a shifted dither.
 //
 // Write a tile as q, with +1 for ink and -1 for paper. Once a cell's colors are chosen, its cost is
@@ -13,14 +13,18 @@
 
 import arrays
 import ./shade { Shade }
-import ./tile { Pose, Tile, bit_for, side }
+import ./tile { Pose, Spot, Tile, bit_for, side }
 
 // A number for each spot.
 pub type Plane = [F32; 64]
 
-// How much a wrong pixel counts by itself, against 1 for its part in a large wrong area. A lower
+// How much a wrong pixel counts by itself, against 1 for its part in the blurred copy. A lower
 // number gives tiles more dither.
-const sharpness: F32 = 0.2
+const sharpness: F32 = 0.12
+
+// How much it matters that a cell keeps its overall tone. This makes it better to move a thin line
+// than to lose it.
+const tone_weight: F32 = 0.025
 
 const blur_taps: [F32; 5] = [1.0 / 16.0, 4.0 / 16.0, 6.0 / 16.0, 4.0 / 16.0, 1.0 / 16.0]
 
@@ -30,6 +34,7 @@ const row_taps: [Plane; 5] = arrays.filled_by(tap => arrays.filled_by(spot => {
 }))
 
 pub simd fn notice(plane: Plane) -> Plane {
+  tone = tone_weight * dot(plane, [1.0; 64])
   var padded = [F32(0); 96], across = [F32(0); 64], noticed = [F32(0); 64]
   for k in 0..64 { padded[16 + k] = plane[k] }
   for tap in 0..5 {
@@ -37,7 +42,7 @@ pub simd fn notice(plane: Plane) -> Plane {
   }
 
   for k in 0..64 { padded[16 + k] = across[k] }
-  for k in 0..64 { noticed[k] = sharpness * plane[k] }
+  for k in 0..64 { noticed[k] = sharpness * plane[k] + tone }
   for tap in 0..5 {
     for k in 0..64 { noticed[k] += blur_taps[tap] * padded[side * tap + k] }
   }
@@ -96,6 +101,23 @@ pub fn Demand.of(pixels: [Shade; 64], paper: Shade, ink: Shade) -> Demand {
   }
 }
 
+// Adds `strength` times the squared distance between one pixel's color and `target` to the cost.
+pub fn Demand.insist(
+  edit self,
+  spot: Spot,
+  target: Shade,
+  paper: Shade,
+  ink: Shade,
+  strength: F32,
+) {
+  @pull[spot] += strength * (target.squared_distance(paper) - target.squared_distance(ink)) / 4.0
+}
+
+pub fn Demand.scale(edit self, factor: F32) {
+  @weight *= factor
+  for edit value in @pull { value *= factor }
+}
+
 // Only the difference between two tiles' costs means anything.
 pub fn Demand.cost(self, pattern: Tile) -> F32 {
   @weight * energy(pattern) - 2.0 * dot(@pull, signs(pattern))
@@ -121,7 +143,7 @@ pub fn Demand.add(edit self, other: Demand, pose: Pose) {
 }
 
 // What `notice` makes of a single pixel, at that pixel.
-const own_notice: F32 = sharpness + blur_taps[2] * blur_taps[2]
+const own_notice: F32 = sharpness + tone_weight + blur_taps[2] * blur_taps[2]
 
 // Changes the pixel that helps most, for as long as one helps. The count of changes is limited
 // because rounding could otherwise switch a pixel back and forth forever.

@@ -10,10 +10,10 @@ fn plain_cost(pixels: [Color; 64], paper: Color, ink: Color, pattern: Tile) -> F
   taps = [6.0, 4.0, 1.0, 0.0, 0.0, 0.0, 0.0, 0.0]
   var total = 0.0
   for a in 0..64 {
-    total += 0.2 * F64(errors[a].dot(errors[a]))
+    total += 0.12 * F64(errors[a].dot(errors[a]))
     for b in 0..64 {
       blur = taps[(a % 8 - b % 8).abs()] * taps[(a / 8 - b / 8).abs()] / 256.0
-      total += blur * F64(errors[a].dot(errors[b]))
+      total += (blur + 0.025) * F64(errors[a].dot(errors[b]))
     }
   }
 

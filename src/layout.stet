@@ -4,33 +4,57 @@ import arrays
 import parallel
 import ./cell { Cell }
 import ./demand { Demand }
+import ./lines { Crossing }
 import ./machine { Placement, TileSet }
-import ./picture { Color }
 import ./search
 import ./shade { Shade }
 import ./tile { Pose, Tile, canonical }
 
 // `placements` has an item for each cell.
-pub data Layout { tiles: TileSet, placements: List<Placement> }
+pub data Layout { tiles: TileSet, placements: List<Placement>, line_weight: F32 }
 
 // Gives each cell its own pattern if the set has it, and otherwise a placeholder for `refine`.
-pub fn Layout.of(cells: [Cell], take tiles: TileSet) -> Layout {
+pub fn Layout.of(cells: [Cell], take tiles: TileSet, line_weight: F32) -> Layout {
   positions = positions_of(tiles)
   placements = parallel.map(
     cells,
     target => place_own_pattern(target, tiles, positions) else target.place_flat(),
   )
-  Layout { tiles, placements }
+  Layout { tiles, placements, line_weight }
 }
 
-const refining_rounds = 6
+const refining_rounds = 5
 
 // Takes turns at moving cells to better tiles and at fitting tiles to their cells. The first
 // `pinned` tiles are left alone.
 pub fn Layout.refine(edit self, cells: [Cell], pinned: Size) {
-  for round in 0..refining_rounds {
-    if round > 0 { @improve_tiles(cells, pinned) }
-    @improve_placements(cells)
+  // The placeholders say nothing about where lines will end up, so the first turn ignores them.
+  @improve_placements(cells, @settle_exact_cells(cells), :as_painted)
+  for _ in 0..refining_rounds {
+    @improve_tiles(cells, pinned)
+    inexact = @settle_exact_cells(cells)
+
+    // If two neighbors moved at once, each could go to meet the line that the other has just left.
+    for is_odd in [false, true] {
+      @improve_placements(cells, inexact.filter(i => cells[i].is_odd == is_odd), :as_placed)
+    }
+  }
+}
+
+// Where a cell takes its neighbors' lines to be.
+type Neighbors = as_painted | as_placed
+
+fn Layout.neighbor_error(
+  self,
+  cells: [Cell],
+  index: Size,
+  crossing: Crossing,
+  neighbors: Neighbors,
+) -> Shade {
+  other = index + crossing.cells_away
+  match neighbors {
+    :as_painted => Shade {}
+    :as_placed => cells[other].error_at(@placements[other], @tiles, crossing.across)
   }
 }
 
@@ -44,8 +68,8 @@ fn place_own_pattern(target: Cell, tiles: TileSet, positions: Map<Tile, u8>) -> 
   target.place(position, try tile.find_pose(tiles[position], target.pattern))
 }
 
-fn Layout.improve_placements(edit self, cells: [Cell]) {
-  // A cell that can be exact always is, which is what keeps the protected ones.
+// A cell that can be exact always is, which is what keeps the protected ones. Returns the others.
+fn Layout.settle_exact_cells(edit self, cells: [Cell]) -> List<Size> {
   positions = positions_of(@tiles)
   var inexact = List<Size>()
   for i, target in cells {
@@ -56,51 +80,73 @@ fn Layout.improve_placements(edit self, cells: [Cell]) {
     }
   }
 
-  demands = parallel.map(inexact, i => @demand_of(cells, i, cells[i].paper, cells[i].ink))
-  best = search.best_tiles(demands, @tiles)
-  chosen = parallel.filled_by(inexact.size, k => {
-    found = cells[inexact[k]].place(u8(best[k]), demands[k].best_pose(@tiles[best[k]]))
-    @best_placement(cells, inexact[k], found)
+  inexact
+}
+
+fn Layout.improve_placements(edit self, cells: [Cell], movers: [Size], neighbors: Neighbors) {
+  demands = parallel.map(movers, i => {
+    cells[i].demand(
+      cells[i].paper,
+      cells[i].ink,
+      @line_weight,
+      crossing => @neighbor_error(cells, i, crossing, neighbors),
+    )
   })
 
-  for k, i in inexact { @placements[i] = chosen[k] }
+  best = search.best_tiles(demands, @tiles)
+  chosen = parallel.filled_by(movers.size, k => {
+    found = cells[movers[k]].place(u8(best[k]), demands[k].best_pose(@tiles[best[k]]))
+    @best_placement(cells, movers[k], found, neighbors)
+  })
+
+  for k, i in movers { @placements[i] = chosen[k] }
 }
 
 // Chooses between a cell's present placement and one that the search found, each as it is or in
 // colors that suit its tile. That may make the cell flat.
-fn Layout.best_placement(self, cells: [Cell], index: Size, found: Placement) -> Placement {
+fn Layout.best_placement(
+  self,
+  cells: [Cell],
+  index: Size,
+  found: Placement,
+  neighbors: Neighbors,
+) -> Placement {
   present = @placements[index]
   target = cells[index]
   options = [found, target.recolor(found, @tiles), present, target.recolor(present, @tiles)]
   var best = found, least = F32.infinity()
   for i, option in options {
     if options[..i].has(option) { continue }
-    cost = @cost_of(cells, index, option)
+    cost = @cost_of(cells, index, option, neighbors)
     if cost < least { (best, least) = (option, cost) }
   }
 
   best
 }
 
-fn Layout.cost_of(self, cells: [Cell], index: Size, option: Placement) -> F32 {
-  pattern = option.pattern(@tiles)
-  (paper, ink) = (Shade.of(option.paper), Shade.of(option.ink))
-  errors: [Shade; 64] = arrays.filled_by(spot => {
-    (if tile.has_ink(pattern, spot) { ink } else { paper }).minus(
-      Shade.of(cells[index].pixels[spot])
+fn Layout.cost_of(
+  self,
+  cells: [Cell],
+  index: Size,
+  option: Placement,
+  neighbors: Neighbors,
+) -> F32 {
+  errors: [Shade; 64] = arrays.filled_by(spot => cells[index].error_at(option, @tiles, spot))
+  var breaks = F32(0)
+  for spot in lines.edge_spots { breaks += lines.stub_share * errors[spot].dot(errors[spot]) }
+  for crossing in cells[index].crossings {
+    breaks += errors[crossing.spot].squared_distance(
+      @neighbor_error(cells, index, crossing, neighbors)
     )
-  })
+  }
 
-  demand.cost_of_errors(errors)
-}
-
-fn Layout.demand_of(self, cells: [Cell], index: Size, paper: Color, ink: Color) -> Demand {
-  Demand.of(cells[index].shades(), Shade.of(paper), Shade.of(ink))
+  cells[index].prominence() * (demand.cost_of_errors(errors) + @line_weight * breaks)
 }
 
 // The sums are split the same way on any number of cores, so that they round the same way.
 const summing_parts = 16
 
+// Every tile changes at once, so each aims at the lines as they were painted.
 fn Layout.improve_tiles(edit self, cells: [Cell], pinned: Size) {
   totals = parallel.fold(
     cells.size,
@@ -109,9 +155,8 @@ fn Layout.improve_tiles(edit self, cells: [Cell], pinned: Size) {
     (edit sums, i) => {
       placed = @placements[i]
       if not placed.is_flat() {
-        sums[placed.tile].add(@demand_of(cells, i, placed.paper, placed.ink), Pose {
-          flip: placed.flip,
-        })
+        wanted = cells[i].demand(placed.paper, placed.ink, @line_weight, _ => Shade {})
+        sums[placed.tile].add(wanted, Pose { flip: placed.flip })
       }
     },
     (edit sums, take part) => {

@@ -1,9 +1,9 @@
-import ./picture { black, gray }
+import ./picture { Color, black, gray }
 import ./samples { random_patterns, source_of, strip_of }
 
 fn Layout.total_cost(self, cells: [Cell]) -> F32 {
   var total = F32(0)
-  for i, placed in @placements { total += @cost_of(cells, i, placed) }
+  for i, placed in @placements { total += @cost_of(cells, i, placed, :as_painted) }
   total
 }
 
@@ -14,35 +14,44 @@ test "a tile that isn't pinned is fitted to its cells" {
   cells = cells_of([wanted, ~wanted])
   near = wanted ^ 0x0010_0000_0400_0000
   pinned = each(0, 1)
-  var layout = Layout.of(cells, [near])
+  var layout = Layout.of(cells, [near], 0.0)
   layout.refine(cells, pinned)
   expect layout.tiles[0] == if pinned == 1 { near } else { wanted }
 }
 
 test "a speck is dropped rather than drawn with a tile that's nothing like it" {
   cells = cells_of([1])
-  var layout = Layout.of(cells, [0xFFFF_FFFF])
+  var layout = Layout.of(cells, [0xFFFF_FFFF], 0.0)
   layout.refine(cells, pinned: 1)
   expect layout.placements[0].is_flat() and layout.placements[0].paper == black
 }
 
 test "a ramp gets the colors that suit its tile" {
   cells = cell.cut(source_of(picture.paint(8, 8, (_, y) => gray(u8(30 * y)))))
-  var layout = Layout.of(cells, [0xFFFF_FF00_0000_0000])
+  var layout = Layout.of(cells, [0xFFFF_FF00_0000_0000], 0.0)
   layout.refine(cells, pinned: 1)
-  expect Set.of([layout.placements[0].paper, layout.placements[0].ink])
-    == Set.of([gray(30), gray(150)])
+
+  // The ramp is symmetrical, so the tile fits as well either way up.
+  placed = layout.placements[0]
+  expect (placed.ink.red, placed.paper.red)
+    == if placed.flip.vertical { (180, 60) } else { (30, 150) }
 }
 
 test "each turn lowers the cost or leaves it, and invents no color" (
   pixels: [[Color; 64]; 3],
   tiles: [Tile; 2],
+  minds_lines: Bool,
 ) {
   cells = pixels.map(one => Cell.of(one))
-  var layout = Layout.of(cells, copy tiles[..])
+  var layout = Layout.of(cells, copy tiles[..], F32(Int(minds_lines)))
   var cost = layout.total_cost(cells)
   for turn in 0..4 {
-    if turn % 2 == 0 { layout.improve_placements(cells) } else { layout.improve_tiles(cells, 0) }
+    if turn % 2 == 0 {
+      layout.improve_placements(cells, [0, 1, 2], :as_painted)
+    } else {
+      layout.improve_tiles(cells, 0)
+    }
+
     before = replace(edit cost, layout.total_cost(cells))
     expect cost <= before + 0.001
   }
@@ -50,4 +59,28 @@ test "each turn lowers the cost or leaves it, and invents no color" (
   for i, placed in layout.placements {
     expect cells[i].pixels.has(placed.paper) and cells[i].pixels.has(placed.ink)
   }
+}
+
+const line: Tile = 0x0000_00FF_0000_0000
+
+test "a line takes a worse tile in order to meet its neighbors" {
+  nicked: Tile = 0x0000_007E_0000_0000  // Two pixels are wrong, and they're the line's ends.
+  bent: Tile = 0x0000_3CC3_0000_0000    // Eight are wrong, but it joins up.
+  cells = cells_of([line, line, line])
+  (weight, expected) = each((F32(0), nicked), (F32(2), bent))
+  var layout = Layout.of(cells, [nicked, bent], weight)
+  layout.improve_placements(cells, [1], :as_painted)
+  expect layout.placements[1].pattern(layout.tiles) == expected
+}
+
+test "a line moves to meet a neighbor that has had to move" {
+  lower: Tile = 0x0000_0000_0F00_F000
+  rising: Tile = 0x0000_001F_E000_0000
+  cells = cells_of([line, line])
+  var layout = Layout.of(cells, [lower, rising, line ^ tile.bit_for(27)], 2.0)
+  layout.placements[0] = cells[0].place(0, Pose {})
+  layout.improve_placements(cells, [1], :as_painted)
+  expect layout.placements[1].tile == 2
+  layout.improve_placements(cells, [1], :as_placed)
+  expect layout.placements[1].pattern(layout.tiles) == rising
 }

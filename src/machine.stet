@@ -37,6 +37,6 @@ pub fn Screen.draw(self, tiles: [Tile]) -> Picture {
   require every cell in @cells { cell.tile < tiles.size }
 
   picture.paint(@columns * side, @rows * side, (x, y) => {
-    @cells[y / side * @columns + x / side].color_at(tiles, y % side * side + x % side)
+    @cells[y / side * @columns + x / side].color_at(tiles, tile.spot_at(x, y))
   })
 }

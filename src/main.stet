@@ -8,7 +8,7 @@ import ./machine { TileCount, max_tiles }
 import ./outputs
 import ./png
 import ./source { Source }
-import ./squeeze { Refusal, Settings }
+import ./squeeze { LineWeight, Refusal, Settings }
 
 const program = "tilesqueeze"
 
@@ -19,8 +19,9 @@ type Command =
 
 data Pack {
   inputs: Inputs,
-  out: cli.File,                 // the folder to write to
-  tiles: TileCount = max_tiles,  // the most tiles to use
+  out: cli.File,                  // the folder to write to
+  tiles: TileCount = max_tiles,   // the most tiles to use
+  line_weight: LineWeight = 100,  // how hard to avoid breaking lines at tile edges, in percent
 }
 
 type Inputs = List<Input> where it.size > 0, "name at least one picture"
@@ -35,7 +36,9 @@ data DrawOptions {
 
 Command is cli.Cli
 
-Pack is cli.Cli { out as "-o --out FOLDER", tiles as "-t --tiles N" }
+Pack is cli.Cli {
+  out as "-o --out FOLDER", tiles as "-t --tiles N", line_weight as "--line-weight N"
+}
 
 Input is cli.Cli { picture as "PICTURE", protect as "-p --protect MASK" }
 DrawOptions is cli.Cli { out as "-o --out FILE" }
@@ -143,7 +146,8 @@ fn pack(options: Pack) {
   pictures = options.inputs.filter(input => input is :picture(_)).map(input => input.file())
   names = output_names(pictures)
   sources = read_sources(options.inputs)
-  squeezed = squeeze.squeeze(sources, Settings { budget: options.tiles }) catch refusal {
+  settings = Settings { budget: options.tiles, line_weight: options.line_weight }
+  squeezed = squeeze.squeeze(sources, settings) catch refusal {
     fail Failure { outcome: :refused, message: explain(refusal, pictures, options.tiles) }
   }
 

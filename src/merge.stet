@@ -12,8 +12,9 @@ import ./tile { Pose, Tile, canonical }
 // `pinned` tiles, so those are never changed or removed.
 pub type Groups { pub readonly tiles: List<Tile>, pub readonly pinned: Size, demands: List<Demand> }
 
-// Gives each pattern a tile, which it shares only with its own poses.
-pub fn Groups.of(cells: [Cell]) -> Groups {
+// Gives each pattern a tile, which it shares only with its own poses. Lines are expected to
+// stay where they are in the neighboring cells.
+pub fn Groups.of(cells: [Cell], line_weight: F32) -> Groups {
   var positions = Map<Tile, Size>()
   for member in cells {
     if member.is_protected { add_pattern(edit positions, member) }
@@ -28,10 +29,7 @@ pub fn Groups.of(cells: [Cell]) -> Groups {
     pattern = canonical(member.pattern)
     position = positions.get(pattern) else panic("every pattern was added")
     pose = tile.find_pose(pattern, member.pattern) else panic("a canonical tile has a pose")
-    demands[position].add(
-      Demand.of(member.shades(), Shade.of(member.paper), Shade.of(member.ink)),
-      pose,
-    )
+    demands[position].add(member.demand(member.paper, member.ink, line_weight, _ => Shade {}), pose)
   }
 
   Groups { tiles: positions.keys(), pinned, demands }

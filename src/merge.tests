@@ -2,7 +2,7 @@ import ./picture { gray }
 import ./samples { Stamp, picture_of, random_patterns, source_of, strip_of }
 
 fn survivors(art: picture.Picture, budget: TileCount) -> Set<Tile> {
-  var groups = Groups.of(cell.cut(source_of(art)))
+  var groups = Groups.of(cell.cut(source_of(art)), line_weight: 0.0)
   groups.shrink(budget)
   Set.of(groups.tiles.map(pattern => canonical(pattern)))
 }
@@ -30,7 +30,7 @@ test "a shared tile becomes what its cells have in common" {
 type SmallBudget = Int where 1 <= it <= 8
 
 test "it stops at the budget, and not below" (patterns: List<Tile>, budget: SmallBudget) {
-  var groups = Groups.of(cell.cut(source_of(strip_of(patterns + [1]))))
+  var groups = Groups.of(cell.cut(source_of(strip_of(patterns + [1]))), line_weight: 1.0)
   before = groups.tiles.size
   groups.shrink(budget)
   expect groups.tiles.size == min(before, budget)

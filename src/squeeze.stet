@@ -7,7 +7,13 @@ import ./merge { Groups }
 import ./source { Source }
 import ./tile { side }
 
-pub data Settings { budget: TileCount = max_tiles }
+// How much a broken line matters, as a percentage of the usual amount.
+pub type LineWeight = Int where 0 <= it <= 1000
+
+pub data Settings { budget: TileCount = max_tiles, line_weight: LineWeight = 100 }
+
+// The extra cost of a pixel where a line breaks. A lone wrong pixel costs about 0.3.
+const usual_line_weight: F32 = 0.2
 
 // `patterns` is how many tiles it would have taken to give every cell its own pattern.
 pub data Squeezed { tiles: TileSet, screens: List<Screen>, patterns: Size }
@@ -23,13 +29,15 @@ pub fn squeeze(sources: [Source], settings: Settings) -> Squeezed {
   claim if succeeds { keeps_protected_cells(sources, result) }
 
   cells = cut_all(sources)
-  var groups = Groups.of(cells)
+  line_weight = usual_line_weight * F32(settings.line_weight) / 100.0
+  var groups = Groups.of(cells, line_weight)
   if groups.pinned > settings.budget { fail Refusal.too_many_patterns(groups.pinned) }
   patterns = groups.tiles.size
   groups.shrink(settings.budget)
 
   // Flat cells can use any tile, but there has to be one.
-  var layout = Layout.of(cells, if groups.tiles.is_empty() { [0] } else { groups.tiles })
+  var layout =
+    Layout.of(cells, if groups.tiles.is_empty() { [0] } else { groups.tiles }, line_weight)
   if patterns > settings.budget { layout.refine(cells, groups.pinned) }
 
   screens = split_into_screens(layout.placements, sources)

@@ -7,6 +7,9 @@ pub const side = 8
 // A pixel's place in a tile or a cell, counted along the rows from the top left.
 pub type Spot = Int where 0 <= it < 64
 
+// Returns the spot of a picture's pixel within its cell.
+pub fn spot_at(x: Size, y: Size) -> Spot { y % side * side + x % side }
+
 // A set bit is ink, and a clear one is paper. The highest bit is the top left pixel.
 pub type Tile = u64
 
