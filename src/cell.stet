@@ -26,7 +26,7 @@ pub data Cell {
 // Returns a picture's cells, in rows from the top left.
 pub fn cut(art: Source) -> List<Cell> {
   parallel.filled_by(art.is_protected.size, index => {
-    (left, top) = (index % art.columns() * side, index / art.columns() * side)
+    (left, top) = art.corner_of(index)
     pixels: [Color; 64] =
       arrays.filled_by(spot => art.picture.at(left + spot % side, top + spot / side))
     Cell {

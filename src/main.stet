@@ -5,7 +5,7 @@ import io
 import system
 import ./formats
 import ./machine { TileCount, max_tiles }
-import ./outputs
+import ./outputs { Outputs }
 import ./png
 import ./source { Source }
 import ./squeeze { LineWeight, Refusal, Settings }
@@ -14,7 +14,7 @@ const program = "tilesqueeze"
 
 // Fits pictures into one small set of 8x8 tiles.
 type Command =
-  | pack(Pack)  // write a tile set for the pictures, and a map and a preview of each
+  | pack(Pack)  // write one tile set, and each picture's map, preview and damage
   | draw(tiles: cli.File, map: cli.File, DrawOptions)  // draw a screen as the machine would
 
 data Pack {
@@ -152,7 +152,9 @@ fn pack(options: Pack) {
   }
 
   inputs = options.inputs.map(input => input.file())
-  save_outputs(options.out.path(), outputs.files(names, squeezed), inputs)
+  made = Outputs.of(names, sources, squeezed)
+  save_outputs(options.out.path(), made.files, inputs)
+  io.write_stdout(made.report) catch e { fail file_failure(:not_written, e) }
 }
 
 fn draw(tiles_file: cli.File, map_file: cli.File, out: Path) {

@@ -149,3 +149,17 @@ test "a mask has to follow a picture of its size, and is never overwritten" with
       == failure(2, "a.preview.png: an output would overwrite it")
   })
 }
+
+test "pack reports the damage, and draws a map of it" with scenarios {
+  with_tool(() => {
+    line: tile.Tile = 0xFF << 32
+    write_picture("a.png", strip_of([line, line ^ (1 << 10), 0]))
+    write_picture("mask.png", strip_of([1, 0, 0]))
+    report = "2 patterns in 1 tile\n"
+      + "a: 1 of 3 cells changed, 1 protected; 1 pixel changed, 0 where a line breaks\n"
+    expect run_command("pack a.png -p mask.png -t 1 -o out") == CommandResult { stdout: report }
+    damage = saved_picture("out/a.damage.png")
+    expect damage.at(13, 6) == picture.Color { red: 255, green: 255, blue: 0 }
+    expect damage.pixels.count(color => color.red != color.blue) == 1
+  })
+}

@@ -1,34 +1,59 @@
 // The files that a job writes.
 
 import parallel
+import printf
+import ./damage
 import ./formats
 import ./machine { TileSet }
 import ./picture { Color, Picture }
 import ./png
+import ./source { Source }
 import ./squeeze { Squeezed }
 import ./tile { has_ink, side }
 
 pub data File { name: Text, contents: List<u8> }
 
-// `names` has a name for each screen.
-pub fn files(names: [Text], squeezed: Squeezed) -> List<File> {
+// `report` is a summary for the terminal.
+pub data Outputs { files: List<File>, report: Text }
+
+// `names` has a name for each source.
+pub fn Outputs.of(names: [Text], sources: [Source], squeezed: Squeezed) -> Outputs {
   tile_file = formats.encode_tiles(squeezed.tiles)
-  var all: List<File> = [
-    File { name: "tiles.bin", contents: tile_file },
-    File { name: "tiles.png", contents: png.encode(tile_sheet(squeezed.tiles)) },
-  ]
+  var all = Outputs {
+    files: [
+      File { name: "tiles.bin", contents: tile_file },
+      File { name: "tiles.png", contents: png.encode(tile_sheet(squeezed.tiles)) },
+    ],
+    report: "{squeezed.patterns.with_noun("pattern", "patterns")} in {squeezed.tiles.size.with_noun("tile", "tiles")}\n",
+  }
 
   for_screens = parallel.filled_by(names.size, index => {
     map_file = formats.encode_map(squeezed.screens[index], squeezed.tiles)
-    preview = draw_files(tile_file, map_file)
-    [
-      File { name: "{names[index]}.map", contents: map_file },
-      File { name: "{names[index]}.preview.png", contents: png.encode(preview) },
-    ]
+    screen_outputs(names[index], sources[index], tile_file, map_file)
   })
 
-  for some_files in for_screens { all.extend(some_files) }
+  for part in take for_screens {
+    all.files.append(part.files)
+    all.report += part.report
+  }
+
   all
+}
+
+fn screen_outputs(name: Str, art: Source, tile_file: [u8], map_file: [u8]) -> Outputs {
+  preview = draw_files(tile_file, map_file)
+  found = damage.assess(art, preview)
+  protected = art.is_protected.count(is_protected => is_protected)
+  cells = "{found.changed_cells} of {art.is_protected.size} cells changed, {protected} protected"
+  pixels = "{found.changed_pixels.with_noun("pixel", "pixels")} changed, {found.broken_pixels} where a line breaks"
+  Outputs {
+    files: [
+      File { name: "{name}.map", contents: map_file },
+      File { name: "{name}.preview.png", contents: png.encode(preview) },
+      File { name: "{name}.damage.png", contents: png.encode(found.map) },
+    ],
+    report: "{printf.replace_control_chars(name)}: {cells}; {pixels}\n",
+  }
 }
 
 // A preview is drawn from the very bytes that are written, so it can't differ from them.

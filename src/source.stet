@@ -2,7 +2,7 @@
 
 import ./picture { Picture }
 import ./png { Image }
-import ./tile { side }
+import ./tile { Spot, side }
 
 // `is_protected` has an item for each cell, in rows from the top left.
 pub data Source { picture: Picture, is_protected: List<Bool> }
@@ -39,6 +39,16 @@ pub fn Source.of(take image: Image) -> Source {
 pub fn Source.columns(self) -> Int { @picture.width / side }
 
 pub fn Source.rows(self) -> Int { @picture.height / side }
+
+// Returns the x and y of a cell's top left pixel.
+pub fn Source.corner_of(self, cell: Int) -> (Int, Int) {
+  (cell % @columns() * side, cell / @columns() * side)
+}
+
+pub fn Source.pixel_of(self, cell: Int, spot: Spot) -> Int {
+  (left, top) = @corner_of(cell)
+  (top + spot / side) * @picture.width + left + spot % side
+}
 
 // Returns the number of the cell that has the pixel with this number.
 pub fn Source.cell_of(self, pixel: Int) -> Int {

@@ -5,7 +5,6 @@ import ./layout { Layout }
 import ./machine { Placement, Screen, TileCount, TileSet, max_tiles }
 import ./merge { Groups }
 import ./source { Source }
-import ./tile { side }
 
 // How much a broken line matters, as a percentage of the usual amount.
 pub type LineWeight = Int where 0 <= it <= 1000
@@ -51,11 +50,8 @@ fn cut_all(sources: [Source]) -> List<Cell> {
   for number, art in sources {
     for i, member in cell.cut(art) {
       if member.is_protected and member.has_extra_colors {
-        impossible.push(Location {
-          source: number,
-          x: i % art.columns() * side,
-          y: i / art.columns() * side,
-        })
+        (x, y) = art.corner_of(i)
+        impossible.push(Location { source: number, x, y })
       }
 
       cells.push(member)

@@ -1,5 +1,6 @@
 import ./picture { Color, Picture, gray }
 import ./samples { Stamp, picture_of, random_patterns, source_of, strip_of }
+import ./tile
 
 fn Squeezed.previews(self) -> List<Picture> { @screens.map(screen => screen.draw(@tiles)) }
 

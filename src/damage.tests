@@ -1,0 +1,37 @@
+import ./picture { black, gray, white }
+import ./samples { source_of, strip_of }
+
+fn is_marked(color: Color) -> Bool { color.red != color.blue }
+
+test "the map marks every changed pixel, and no other" (
+  colors: [Color; 5],
+  changes: List<(u8, Color)>,
+  is_protected: [Bool; 4],
+) {
+  art = picture.paint(16, 16, (x, y) => colors[(x * y + x / 3) % 5])
+  var preview = copy art
+  for (pixel, color) in changes { preview.pixels[pixel] = color }
+
+  damage = assess(Source { picture: art, is_protected: copy is_protected[..] }, preview)
+  for pixel, color in damage.map.pixels {
+    expect is_marked(color) == (preview.pixels[pixel] != art.pixels[pixel])
+  }
+
+  expect damage.changed_pixels == damage.map.pixels.count(color => is_marked(color))
+}
+
+test "the slightest change shows, and a larger one is brighter" {
+  expect heat(black, Color { ..black, blue: 1 }) == Color { red: 60, green: 0, blue: 0 }
+  expect heat(black, gray(85)).red == 255
+  expect heat(black, white) == Color { red: 255, green: 255, blue: 0 }
+}
+
+test "a line is broken if one half moves, but not if both do" {
+  (line, lower): (tile.Tile, tile.Tile) = (0xFF << 32, 0xFF << 24)
+  art = source_of(strip_of([line, line]), [0])
+  damage = assess(art, strip_of([line, lower]))
+  expect damage.changed_cells == 1 and damage.changed_pixels == 16 and damage.broken_pixels == 2
+  expect damage.map.at(8, 3) == broken_color and damage.map.at(8, 4) == broken_color
+  expect damage.map.at(0, 0) == Color { red: 0, green: 70, blue: 0 }
+  expect assess(art, strip_of([lower, lower])).broken_pixels == 0
+}
