@@ -163,3 +163,23 @@ test "pack reports the damage, and draws a map of it" with scenarios {
     expect damage.pixels.count(color => color.red != color.blue) == 1
   })
 }
+
+test "a map that's left from an earlier job can't be drawn with the new tiles" with scenarios {
+  with_tool(() => {
+    write_picture("old.png", strip_of([1]))
+    write_picture("new.png", strip_of([3]))
+    expect run_command("pack old.png -o out").exit_code == 0
+    expect run_command("pack new.png -o out").exit_code == 0
+    expect run_command("draw out/tiles.bin out/old.map -o x.png")
+      == failure(2, "out/old.map: the map was made for a different tile set")
+  })
+}
+
+test "pack says when it can't write" with scenarios {
+  with_tool(() => {
+    write_picture("a.png", strip_of([1]))
+    write_file("out", "a file, and not a folder")
+    result = run_command("pack a.png -o out")
+    expect result.exit_code == 3 and result.stdout == ""
+  })
+}
