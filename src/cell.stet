@@ -1,7 +1,7 @@
 // The cells of the artist's pictures, and the best two colors for each.
 
-import arrays
 import parallel
+import ./array
 import ./demand { Demand }
 import ./lines { Crossing }
 import ./machine { Placement }
@@ -28,7 +28,7 @@ pub fn cut(art: Source) -> List<Cell> {
   parallel.filled_by(art.is_protected.size, index => {
     (left, top) = art.corner_of(index)
     pixels: [Color; 64] =
-      arrays.filled_by(spot => art.picture.at(left + spot % side, top + spot / side))
+      array.filled_by(spot => art.picture.at(left + spot % side, top + spot / side))
     Cell {
       ..Cell.of(pixels),
       is_protected: art.is_protected[index],
@@ -49,7 +49,7 @@ pub fn Cell.of(pixels: [Color; 64]) -> Cell {
 // A flat cell has one color, so it needs no tile of its own.
 pub fn Cell.is_flat(self) -> Bool { @paper == @ink }
 
-pub fn Cell.shades(self) -> [Shade; 64] { arrays.map(@pixels, color => Shade.of(color)) }
+pub fn Cell.shades(self) -> [Shade; 64] { array.map(@pixels, color => Shade.of(color)) }
 
 // The cell's demand in these colors. Wherever a line leaves the cell, it also asks for the same
 // error as the neighbor has at the line's other end, so that the two still meet.
@@ -126,7 +126,7 @@ const clustering_rounds = 3
 // Splits the pixels into two clusters, starting from two that are far apart. Each cluster has
 // the pixel that it's gathered around, so neither is ever empty.
 fn reduce_colors(pixels: [Color; 64]) -> Cell {
-  shades = arrays.map(pixels, color => Shade.of(color))
+  shades = array.map(pixels, color => Shade.of(color))
   var paper = farthest_from(mean(shades, every_spot), shades)
   var ink = farthest_from(shades[paper], shades)
   var pattern = nearer_to_ink(shades, paper, ink)

@@ -2,7 +2,7 @@ import ./picture { gray }
 import ./samples { source_of }
 
 fn cell_where(color_at: fn(Int) -> Color) -> Cell {
-  Cell.of(arrays.filled_by(spot => color_at(spot)))
+  Cell.of(array.filled_by(spot => color_at(spot)))
 }
 
 fn Cell.as_drawn(self, spot: Int) -> Color {

@@ -11,7 +11,7 @@
 // That weight and pull are the cell's Demand. Demands add up, so one Demand can speak for all the
 // cells that share a tile.
 
-import arrays
+import ./array
 import ./shade { Shade }
 import ./tile { Pose, Spot, Tile, bit_for, side }
 
@@ -29,7 +29,7 @@ const tone_weight: F32 = 0.025
 const blur_taps: [F32; 5] = [1.0 / 16.0, 4.0 / 16.0, 6.0 / 16.0, 4.0 / 16.0, 1.0 / 16.0]
 
 // For each tap and spot, the tap's weight, or 0 where it would reach around into another row.
-const row_taps: [Plane; 5] = arrays.filled_by(tap => arrays.filled_by(spot => {
+const row_taps: [Plane; 5] = array.filled_by(tap => array.filled_by(spot => {
   if 0 <= spot % side + tap - 2 < side { blur_taps[tap] } else { 0.0 }
 }))
 
@@ -62,9 +62,9 @@ pub simd fn dot(a: Plane, b: Plane) -> F32 {
 pub fn cost_of_errors(errors: [Shade; 64]) -> F32 {
   var total = F32(0)
   for plane in [
-    arrays.map(errors, e => e.red),
-    arrays.map(errors, e => e.green),
-    arrays.map(errors, e => e.blue),
+    array.map(errors, e => e.red),
+    array.map(errors, e => e.green),
+    array.map(errors, e => e.blue),
   ] {
     total += dot(plane, notice(plane))
   }
@@ -72,7 +72,7 @@ pub fn cost_of_errors(errors: [Shade; 64]) -> F32 {
   total
 }
 
-const row_signs: [[F32; 8]; 256] = arrays.filled_by(row => arrays.filled_by(x => {
+const row_signs: [[F32; 8]; 256] = array.filled_by(row => array.filled_by(x => {
   if (row >> (7 - x)) % 2 == 1 { 1.0 } else { -1.0 }
 }))
 
@@ -97,7 +97,7 @@ pub fn Demand.of(pixels: [Shade; 64], paper: Shade, ink: Shade) -> Demand {
   to_ink = ink.minus(middle)
   Demand {
     weight: to_ink.dot(to_ink),
-    pull: notice(arrays.map(pixels, pixel => pixel.minus(middle).dot(to_ink))),
+    pull: notice(array.map(pixels, pixel => pixel.minus(middle).dot(to_ink))),
   }
 }
 

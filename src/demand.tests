@@ -22,7 +22,7 @@ fn plain_cost(pixels: [Color; 64], paper: Color, ink: Color, pattern: Tile) -> F
 
 fn demand_for(pattern: Tile) -> Demand {
   pixels: [Shade; 64] =
-    arrays.filled_by(spot => Shade.of(if has_ink(pattern, spot) { white } else { black }))
+    array.filled_by(spot => Shade.of(if has_ink(pattern, spot) { white } else { black }))
   Demand.of(pixels, Shade.of(black), Shade.of(white))
 }
 
@@ -35,13 +35,13 @@ test "a demand compares tiles as the pixels' errors do" (
   a: Tile,
   b: Tile,
 ) {
-  demand = Demand.of(arrays.map(pixels, color => Shade.of(color)), Shade.of(paper), Shade.of(ink))
+  demand = Demand.of(array.map(pixels, color => Shade.of(color)), Shade.of(paper), Shade.of(ink))
   plain = plain_cost(pixels, paper, ink, a) - plain_cost(pixels, paper, ink, b)
   expect is_near(demand.cost(a) - demand.cost(b), plain)
 }
 
 test "the cost of errors is the plain version's" (pixels: [Color; 64]) {
-  errors = arrays.map(pixels, color => Shade.of(color))
+  errors = array.map(pixels, color => Shade.of(color))
   expect is_near(cost_of_errors(errors), plain_cost(pixels, black, black, 0))
 }
 

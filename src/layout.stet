@@ -1,7 +1,7 @@
 // Chooses a tile, a pose and colors for each cell, and then fits the tiles and cells to each other.
 
-import arrays
 import parallel
+import ./array
 import ./cell { Cell }
 import ./demand { Demand }
 import ./lines { Crossing }
@@ -131,7 +131,7 @@ fn Layout.cost_of(
   option: Placement,
   neighbors: Neighbors,
 ) -> F32 {
-  errors: [Shade; 64] = arrays.filled_by(spot => cells[index].error_at(option, @tiles, spot))
+  errors: [Shade; 64] = array.filled_by(spot => cells[index].error_at(option, @tiles, spot))
   var breaks = F32(0)
   for spot in lines.edge_spots { breaks += lines.stub_share * errors[spot].dot(errors[spot]) }
   for crossing in cells[index].crossings {

@@ -1,6 +1,6 @@
 // Finds where lines and outlines run from one cell into the next.
 
-import arrays
+import ./array
 import ./picture { Picture }
 import ./shade { Shade }
 import ./tile { side }
@@ -71,7 +71,7 @@ pub fn crossings_at(art: Picture, left: Int, top: Int) -> List<Crossing> {
 }
 
 fn strip_at(art: Picture, x: Int, y: Int, along: (Int, Int)) -> Strip {
-  arrays.filled_by(i => {
+  array.filled_by(i => {
     (strip_x, strip_y) = step_along(art, x, y, along, i - margin)
     Shade.of(art.at(strip_x, strip_y))
   })

@@ -1,4 +1,4 @@
-import arrays
+import ./array
 import ./picture { Color, black, white }
 import ./samples { random_patterns }
 import ./shade { Shade }
@@ -6,7 +6,7 @@ import ./tile { has_ink, poses }
 
 fn demand_for(pattern: Tile) -> Demand {
   pixels: [Shade; 64] =
-    arrays.filled_by(spot => Shade.of(if has_ink(pattern, spot) { white } else { black }))
+    array.filled_by(spot => Shade.of(if has_ink(pattern, spot) { white } else { black }))
   Demand.of(pixels, Shade.of(black), Shade.of(white))
 }
 
@@ -29,7 +29,7 @@ test "it finds the plain version's tile, or one within the rounding error" (
 ) {
   tiles = [first] + others
   demands = cells.map(((pixels, paper, ink)) => {
-    Demand.of(arrays.map(pixels, color => Shade.of(color)), Shade.of(paper), Shade.of(ink))
+    Demand.of(array.map(pixels, color => Shade.of(color)), Shade.of(paper), Shade.of(ink))
   })
 
   for i, found in best_tiles(demands, tiles) {

@@ -1,0 +1,13 @@
+// Makes fixed-size arrays from functions.
+
+pub inline fn filled_by<T: Plain, n>(item_at: fn(Int) -> T) -> [T; n] {
+  var items = [item_at(0); n]
+  for i in 0..n { items[i] = item_at(i) }
+  items
+}
+
+pub inline fn map<T: Plain, U: Plain, n>(items: [T; n], convert: fn(T) -> U) -> [U; n] {
+  filled_by(i => convert(items[i]))
+}
+
+expect map([1, 2, 3], n => n * n) == [1, 4, 9]
