@@ -19,12 +19,13 @@ pub data Outputs { files: List<File>, report: Text }
 // `names` has a name for each source.
 pub fn Outputs.of(names: [Text], sources: [Source], squeezed: Squeezed) -> Outputs {
   tile_file = formats.encode_tiles(squeezed.tiles)
+  patterns = squeezed.patterns.with_noun("pattern", "patterns")
   var all = Outputs {
     files: [
       File { name: "tiles.bin", contents: tile_file },
       File { name: "tiles.png", contents: png.encode(tile_sheet(squeezed.tiles)) },
     ],
-    report: "{squeezed.patterns.with_noun("pattern", "patterns")} in {squeezed.tiles.size.with_noun("tile", "tiles")}\n",
+    report: "{patterns} in {squeezed.tiles.size.with_noun("tile", "tiles")}\n",
   }
 
   for_screens = parallel.filled_by(names.size, index => {
@@ -43,17 +44,22 @@ pub fn Outputs.of(names: [Text], sources: [Source], squeezed: Squeezed) -> Outpu
 fn screen_outputs(name: Str, art: Source, tile_file: [u8], map_file: [u8]) -> Outputs {
   preview = draw_files(tile_file, map_file)
   found = damage.assess(art, preview)
-  protected = art.is_protected.count(is_protected => is_protected)
-  cells = "{found.changed_cells} of {art.is_protected.size} cells changed, {protected} protected"
-  pixels = "{found.changed_pixels.with_noun("pixel", "pixels")} changed, {found.broken_pixels} where a line breaks"
   Outputs {
     files: [
       File { name: "{name}.map", contents: map_file },
       File { name: "{name}.preview.png", contents: png.encode(preview) },
       File { name: "{name}.damage.png", contents: png.encode(found.map) },
     ],
-    report: "{printf.replace_control_chars(name)}: {cells}; {pixels}\n",
+    report: "{printf.replace_control_chars(name)}: {summary(art, found)}\n",
   }
+}
+
+fn summary(art: Source, found: damage.Damage) -> Text {
+  cells = "{found.changed_cells.with_commas()} of {art.is_protected.size.with_commas()} cells"
+  protected = art.is_protected.count(is_protected => is_protected).with_commas()
+  pixels = found.changed_pixels.with_noun("pixel", "pixels")
+  broken = found.broken_pixels.with_commas()
+  "{cells} changed, {protected} protected; {pixels} changed, {broken} where a line breaks"
 }
 
 // A preview is drawn from the very bytes that are written, so it can't differ from them.
