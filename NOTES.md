@@ -17,3 +17,16 @@
 4. Pictures that already fit the machine come through unchanged.
 5. The damage map shows every pixel that changed, and no other.
 6. The files that I gave it are never overwritten.
+
+## Other rules
+- A picture's outputs are named after its file, without the folder or the extension. Two pictures
+  whose names differ only in those, or in the case of ASCII letters, are refused.
+- A picture may have several masks, and their marks add up.
+- A PNG with 16 bits per channel is read as its high 8 bits, and "exact" refers to those. Gamma and
+  color profiles are ignored.
+- A cell of two colors is exact whenever the set has its pattern, even if it isn't protected.
+- The set always has at least one tile, and isn't padded to the budget.
+- The same inputs in the same order give the same files, on any number of cores.
+- Each output replaces its old file whole, but one at a time, and other files in the folder are left
+  alone. After an interrupted run, run it again. `draw` refuses a map that was made for other tiles.
+- A refusal lists the first eight protected cells that have too many colors, by their top left pixels.
