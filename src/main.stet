@@ -1,6 +1,8 @@
 // The command line, and all reading and writing of files.
 
 import cli
+import cores
+import file_changes
 import io
 import system
 import ./formats
@@ -63,10 +65,24 @@ fn read_file(file: cli.File) -> List<u8> {
   io.read(file.path()) catch e { fail file_failure(:bad_input, e) }
 }
 
-fn refuse_to_overwrite(inputs: [cli.File], output: Path) {
-  for input in inputs {
-    is_same = io.is_same_file(output, input.path()) catch e { fail file_failure(:not_written, e) }
-    if is_same { fail bad_file(input, "an output would overwrite it") }
+// Returns what tells a file from every other, whatever its name, or none if it's missing.
+fn identity_of(path: Path) -> (Int, Int)? {
+  found = io.stat(path) catch e { fail file_failure(:not_written, e) }
+  found.map(stat => (stat.device, stat.inode))
+}
+
+fn refuse_to_overwrite(inputs: [cli.File], outputs: [Path]) {
+  existing = outputs.filter_map(output => identity_of(output))
+  if existing.is_empty() { return }
+  var by_identity = Map<(Int, Int), Size>()
+  for i, input in inputs {
+    if identity_of(input.path()) is some(identity) { _ = by_identity.get_or_insert(identity, i) }
+  }
+
+  for identity in existing {
+    if by_identity.get(identity) is some(i) {
+      fail bad_file(inputs[i], "an output would overwrite it")
+    }
   }
 }
 
@@ -117,14 +133,34 @@ fn output_names(pictures: [cli.File]) -> List<Text> {
   names
 }
 
-fn save_outputs(folder: Path, files: [outputs.File], inputs: [cli.File]) {
-  for file in files { refuse_to_overwrite(inputs, "{folder}/{file.name}") }
-  {
-    io.make_folders(folder)
-    for file in files { io.save("{folder}/{file.name}", file.contents) }
-  } catch e {
-    fail file_failure(:not_written, e)
-  }
+// The files of a batch share their syncs. Each stays open until then, so the cores' batches have
+// only about this many screens between them.
+const screens_in_batches = 80
+
+// Makes and saves `count` sets of outputs on all cores, and returns their reports.
+fn save_outputs(path: Path, count: Size, make: concurrent fn(Int) -> Outputs) -> Text {
+  rounds = count.ceil_div(screens_in_batches)
+  batch_size = count.ceil_div(rounds * cores.count())
+  io.make_folders(path)
+  cores
+    .map(List.filled_by(count.ceil_div(batch_size), i => i * batch_size), first => {
+      folder = io.Folder.open_to_edit(path)
+      var report = ""
+      file_changes.save_many((edit batch) => {
+        for i in first..min(first + batch_size, count) {
+          made = make(i)
+          for file in made.files {
+            options = file_changes.SaveOptions { mode: 0o666 }
+            batch.stage(folder, file.name, options, add => add(file.contents))
+          }
+
+          report += made.report
+        }
+      })
+
+      report
+    })
+    .join("")
 }
 
 const max_cells_listed = 8
@@ -151,10 +187,17 @@ fn pack(options: Pack) {
     fail Failure { outcome: :refused, message: explain(refusal, pictures, options.tiles) }
   }
 
-  inputs = options.inputs.map(input => input.file())
-  made = Outputs.of(names, sources, squeezed)
-  save_outputs(options.out.path(), made.files, inputs)
-  io.write_stdout(made.report) catch e { fail file_failure(:not_written, e) }
+  folder = options.out.path()
+  paths: List<Path> = outputs.file_names(names).map(name => "{folder}/{name}")
+  refuse_to_overwrite(options.inputs.map(input => input.file()), paths)
+  {
+    io.write_stdout(save_outputs(folder, 1 + names.size, i => {
+      if i == 0 { return Outputs.of_tiles(squeezed) }
+      Outputs.of_screen(names[i - 1], sources[i - 1], squeezed.screens[i - 1], squeezed.tiles)
+    }))
+  } catch e {
+    fail file_failure(:not_written, e)
+  }
 }
 
 fn draw(tiles_file: cli.File, map_file: cli.File, out: Path) {
@@ -166,7 +209,7 @@ fn draw(tiles_file: cli.File, map_file: cli.File, out: Path) {
     fail bad_file(map_file, problem.message)
   }
 
-  refuse_to_overwrite([tiles_file, map_file], out)
+  refuse_to_overwrite([tiles_file, map_file], [out])
   io.save(out, png.encode(screen.draw(tiles))) catch e { fail file_failure(:not_written, e) }
 }
 

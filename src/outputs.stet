@@ -1,10 +1,9 @@
 // The files that a job writes.
 
-import parallel
 import printf
 import ./damage
 import ./formats
-import ./machine { TileSet }
+import ./machine { Screen, TileSet }
 import ./picture { Color, Picture }
 import ./png
 import ./source { Source }
@@ -16,39 +15,39 @@ pub data File { name: Text, contents: List<u8> }
 // `report` is a summary for the terminal.
 pub data Outputs { files: List<File>, report: Text }
 
-// `names` has a name for each source.
-pub fn Outputs.of(names: [Text], sources: [Source], squeezed: Squeezed) -> Outputs {
-  tile_file = formats.encode_tiles(squeezed.tiles)
+const tile_files = ["tiles.bin", "tiles.png"]
+
+fn screen_files(name: Str) -> [Text; 3] {
+  ["{name}.map", "{name}.preview.png", "{name}.damage.png"]
+}
+
+// Returns the name of every file that's written for pictures with these names.
+pub fn file_names(names: [Text]) -> List<Text> {
+  tile_files.map(name => "{name}") + names.flat_map(name => screen_files(name).list())
+}
+
+pub fn Outputs.of_tiles(squeezed: Squeezed) -> Outputs {
+  [binary, sheet] = tile_files
   patterns = squeezed.patterns.with_noun("pattern", "patterns")
-  var all = Outputs {
+  Outputs {
     files: [
-      File { name: "tiles.bin", contents: tile_file },
-      File { name: "tiles.png", contents: png.encode(tile_sheet(squeezed.tiles)) },
+      File { name: binary, contents: formats.encode_tiles(squeezed.tiles) },
+      File { name: sheet, contents: png.encode(tile_sheet(squeezed.tiles)) },
     ],
     report: "{patterns} in {squeezed.tiles.size.with_noun("tile", "tiles")}\n",
   }
-
-  for_screens = parallel.filled_by(names.size, index => {
-    map_file = formats.encode_map(squeezed.screens[index], squeezed.tiles)
-    screen_outputs(names[index], sources[index], tile_file, map_file)
-  })
-
-  for part in take for_screens {
-    all.files.append(part.files)
-    all.report += part.report
-  }
-
-  all
 }
 
-fn screen_outputs(name: Str, art: Source, tile_file: [u8], map_file: [u8]) -> Outputs {
-  preview = draw_files(tile_file, map_file)
+pub fn Outputs.of_screen(name: Str, art: Source, screen: Screen, tiles: TileSet) -> Outputs {
+  [map_name, preview_name, damage_name] = screen_files(name)
+  map_file = formats.encode_map(screen, tiles)
+  preview = draw_files(formats.encode_tiles(tiles), map_file)
   found = damage.assess(art, preview)
   Outputs {
     files: [
-      File { name: "{name}.map", contents: map_file },
-      File { name: "{name}.preview.png", contents: png.encode(preview) },
-      File { name: "{name}.damage.png", contents: png.encode(found.map) },
+      File { name: map_name, contents: map_file },
+      File { name: preview_name, contents: png.encode(preview) },
+      File { name: damage_name, contents: png.encode(found.map) },
     ],
     report: "{printf.replace_control_chars(name)}: {summary(art, found)}\n",
   }
