@@ -60,15 +60,10 @@ pub fn Cell.demand(
   line_weight: F32,
   neighbor_error: fn(Crossing) -> Shade,
 ) -> Demand {
-  shades = @shades()
   (paper_shade, ink_shade) = (Shade.of(paper), Shade.of(ink))
-  var wanted = Demand.of(shades, paper_shade, ink_shade)
-  for spot in lines.edge_spots {
-    wanted.insist(spot, shades[spot], paper_shade, ink_shade, lines.stub_share * line_weight)
-  }
-
+  var wanted = Demand.of(@pixels, paper_shade, ink_shade, lines.stub_share * line_weight)
   for crossing in @crossings {
-    target = shades[crossing.spot].plus(neighbor_error(crossing))
+    target = Shade.of(@pixels[crossing.spot]).plus(neighbor_error(crossing))
     wanted.insist(crossing.spot, target, paper_shade, ink_shade, line_weight)
   }
 

@@ -11,12 +11,12 @@
 // That weight and pull are the cell's Demand. Demands add up, so one Demand can speak for all the
 // cells that share a tile.
 
+import masks
+import cpu/simd512
 import ./array
-import ./shade { Shade }
+import ./picture { Color }
+import ./shade { Plane, Shade, Shades }
 import ./tile { Pose, Spot, Tile, bit_for, side }
-
-// A number for each spot.
-pub type Plane = [F32; 64]
 
 // How much a wrong pixel counts by itself, against 1 for its part in the blurred copy. A lower
 // number gives tiles more dither.
@@ -33,33 +33,69 @@ const row_taps: [Plane; 5] = array.filled_by(tap => array.filled_by(spot => {
   if 0 <= spot % side + tap - 2 < side { blur_taps[tap] } else { 0.0 }
 }))
 
-pub simd fn notice(plane: Plane) -> Plane {
-  tone = tone_weight * dot(plane, [1.0; 64])
-  var padded = [F32(0); 96], across = [F32(0); 64], noticed = [F32(0); 64]
-  for k in 0..64 { padded[16 + k] = plane[k] }
-  for tap in 0..5 {
-    for k in 0..64 { across[k] += row_taps[tap][k] * padded[14 + tap + k] }
-  }
+pub inline fn notice(plane: Plane) -> Plane {
+  tone = tone_weight * sum(plane)
+  var across = [F32(0); 64], noticed = [F32(0); 64]
+  each_tap(tap => {
+    for k in 0..64 {
+      across[k] += row_taps[tap][k] * plane[k / 16 * 16 + (k + tap + 14) % 16]
+    }
+  })
 
-  for k in 0..64 { padded[16 + k] = across[k] }
   for k in 0..64 { noticed[k] = sharpness * plane[k] + tone }
-  for tap in 0..5 {
-    for k in 0..64 { noticed[k] += blur_taps[tap] * padded[side * tap + k] }
-  }
+  each_tap(tap => {
+    for k in 0..64 {
+      from = k + side * (tap - 2)
+      noticed[k] += blur_taps[tap] * if 0 <= from < 64 { across[from] } else { 0.0 }
+    }
+  })
 
   noticed
 }
 
-pub simd fn dot(a: Plane, b: Plane) -> F32 {
+// Written out, so that each tap's shuffle is known when the program is built.
+inline fn each_tap(apply: fn(Int)) {
+  apply(0)
+  apply(1)
+  apply(2)
+  apply(3)
+  apply(4)
+}
+
+// Adds down the columns, and then across. Another order would round differently.
+pub inline fn sum(plane: Plane) -> F32 {
   var sums = [F32(0); 8]
-  for row in 0..8 {
-    for k in 0..8 { sums[k] += a[8 * row + k] * b[8 * row + k] }
+  for k in 0..8 { sums[k] = plane[k] }
+  for row in 1..8 {
+    for k in 0..8 { sums[k] += plane[8 * row + k] }
   }
 
   ((sums[0] + sums[4]) + (sums[1] + sums[5])) + ((sums[2] + sums[6]) + (sums[3] + sums[7]))
 }
 
-pub fn cost_of_errors(errors: [Shade; 64]) -> F32 {
+pub inline fn dot(a: Plane, b: Plane) -> F32 {
+  var products = [F32(0); 64]
+  for k in 0..64 { products[k] = a[k] * b[k] }
+  sum(products)
+}
+
+pub inline fn largest(plane: Plane) -> F32 {
+  var row = [F32(0); 16], half = [F32(0); 8], quarter = [F32(0); 4]
+  for k in 0..16 {
+    row[k] = larger(larger(plane[k], plane[16 + k]), larger(plane[32 + k], plane[48 + k]))
+  }
+
+  for k in 0..8 { half[k] = larger(row[k], row[8 + k]) }
+  for k in 0..4 { quarter[k] = larger(half[k], half[4 + k]) }
+  larger(larger(quarter[0], quarter[2]), larger(quarter[1], quarter[3]))
+}
+
+// This is one instruction, which `max` isn't, since it has to look for a NaN.
+pub inline fn larger(a: F32, b: F32) -> F32 {
+  if a > b { a } else { b }
+}
+
+pub simd fn cost_of_errors(errors: [Shade; 64]) -> F32 {
   var total = F32(0)
   for plane in [
     array.map(errors, e => e.red),
@@ -72,33 +108,55 @@ pub fn cost_of_errors(errors: [Shade; 64]) -> F32 {
   total
 }
 
-const row_signs: [[F32; 8]; 256] = array.filled_by(row => array.filled_by(x => {
-  if (row >> (7 - x)) % 2 == 1 { 1.0 } else { -1.0 }
-}))
-
 // Returns +1 for each pixel of ink, and -1 for paper.
-pub fn signs(pattern: Tile) -> Plane {
+pub inline fn signs(pattern: Tile) -> Plane {
+  bits = pattern.reverse_bits()
   var plane = [F32(0); 64]
-  for y, row in pattern.be_bytes() { plane[side * y..side * y + side].copy_from(row_signs[row]) }
+  for k in 0..64 {
+    plane[k] = if ((bits >> k) & 1) == 1 { 1.0 } else { -1.0 }
+  }
+
   plane
 }
 
 // The part of a tile's cost that's the same for every demand, and in every pose.
-pub fn energy(pattern: Tile) -> F32 {
+pub simd fn energy(pattern: Tile) -> F32 {
+  simd512.enable()
+
   q = signs(pattern)
   dot(q, notice(q))
 }
 
 pub data Demand { weight: F32 = 0.0, pull: Plane = [0.0; 64] }
 
-// The demand of these pixels, when they're to be drawn in `paper` and `ink`.
-pub fn Demand.of(pixels: [Shade; 64], paper: Shade, ink: Shade) -> Demand {
+const is_on_edge: Plane =
+  array.filled_by(spot => F32(Int(spot % side is 0 | 7 or spot / side is 0 | 7)))
+
+// The demand of these pixels, when they're to be drawn in `paper` and `ink`. It insists on each
+// pixel of the edge with `edge_strength`.
+pub simd fn Demand.of(
+  pixels: [Color; 64],
+  paper: Shade,
+  ink: Shade,
+  edge_strength: F32 = 0.0,
+) -> Demand {
+  simd512.enable()
+
+  shades = Shades.of(pixels)
   middle = paper.plus(ink).times(0.5)
   to_ink = ink.minus(middle)
-  Demand {
-    weight: to_ink.dot(to_ink),
-    pull: notice(array.map(pixels, pixel => pixel.minus(middle).dot(to_ink))),
+  var toward_ink = [F32(0); 64]
+  for k in 0..64 { toward_ink[k] = shades.at(k).minus(middle).dot(to_ink) }
+  var pull = notice(toward_ink)
+  for k in 0..64 {
+    pull[k] += insistence(shades.at(k), paper, ink, edge_strength * is_on_edge[k])
   }
+
+  Demand { weight: to_ink.dot(to_ink), pull }
+}
+
+inline fn insistence(target: Shade, paper: Shade, ink: Shade, strength: F32) -> F32 {
+  strength * (target.squared_distance(paper) - target.squared_distance(ink)) * 0.25
 }
 
 // Adds `strength` times the squared distance between one pixel's color and `target` to the cost.
@@ -110,36 +168,72 @@ pub fn Demand.insist(
   ink: Shade,
   strength: F32,
 ) {
-  @pull[spot] += strength * (target.squared_distance(paper) - target.squared_distance(ink)) / 4.0
+  @pull[spot] += insistence(target, paper, ink, strength)
 }
 
-pub fn Demand.scale(edit self, factor: F32) {
+pub inline fn Demand.scale(edit self, factor: F32) {
   @weight *= factor
-  for edit value in @pull { value *= factor }
+  for k in 0..64 { @pull[k] *= factor }
 }
 
 // Only the difference between two tiles' costs means anything.
-pub fn Demand.cost(self, pattern: Tile) -> F32 {
+pub simd fn Demand.cost(self, pattern: Tile) -> F32 {
+  simd512.enable()
+
   @weight * energy(pattern) - 2.0 * dot(@pull, signs(pattern))
 }
 
-pub fn Demand.best_pose(self, pattern: Tile) -> Pose {
-  var best = Pose {}, strongest = F32(0)
-  for flip in tile.flips {
-    agreement = dot(@pull, signs(flip.apply(pattern)))
-    if agreement.abs() > strongest {
-      (best, strongest) = (Pose { flip, is_inverted: agreement < 0.0 }, agreement.abs())
-    }
+inline fn mirror(plane: Plane) -> Plane {
+  var mirrored = [F32(0); 64]
+  for k in 0..64 { mirrored[k] = plane[k ^ 7] }
+  mirrored
+}
+
+inline fn turn_over(plane: Plane) -> Plane {
+  var turned = [F32(0); 64]
+  for k in 0..64 { turned[k] = plane[k ^ 56] }
+  turned
+}
+
+pub simd fn Demand.best_pose(self, pattern: Tile) -> Pose {
+  simd512.enable()
+
+  q = signs(pattern)
+  agreements = [
+    dot(@pull, q),
+    dot(@pull, mirror(q)),
+    dot(@pull, turn_over(q)),
+    dot(@pull, turn_over(mirror(q))),
+  ]
+
+  var best = 0, strongest = F32(0)
+  for i in 0..4 {
+    is_stronger = agreements[i].abs() > strongest
+    best = if is_stronger { i } else { best }
+    strongest = larger(agreements[i].abs(), strongest)
   }
 
-  best
+  Pose { flip: tile.flips[best], is_inverted: agreements[best] < 0.0 }
 }
 
 // Adds the demand of cells that will show this demand's tile in `pose`.
-pub fn Demand.add(edit self, other: Demand, pose: Pose) {
+pub simd fn Demand.add(edit self, other: Demand, pose: Pose) {
+  simd512.enable()
+
   sign: F32 = if pose.is_inverted { -1.0 } else { 1.0 }
+  var posed = copy other.pull
+  mirrored = mirror(posed)
+  for k in 0..64 {
+    posed[k] = if pose.flip.horizontal { mirrored[k] } else { posed[k] }
+  }
+
+  turned = turn_over(posed)
+  for k in 0..64 {
+    posed[k] = if pose.flip.vertical { turned[k] } else { posed[k] }
+  }
+
   @weight += other.weight
-  for spot in 0..64 { @pull[spot] += sign * other.pull[pose.flip.source_of(spot)] }
+  for k in 0..64 { @pull[k] += sign * posed[k] }
 }
 
 // What `notice` makes of a single pixel, at that pixel.
@@ -147,19 +241,21 @@ const own_notice: F32 = sharpness + tone_weight + blur_taps[2] * blur_taps[2]
 
 // Changes the pixel that helps most, for as long as one helps. The count of changes is limited
 // because rounding could otherwise switch a pixel back and forth forever.
-pub fn Demand.improve(self, start: Tile) -> Tile {
+pub simd fn Demand.improve(self, start: Tile) -> Tile {
+  simd512.enable()
+
   var pattern = start
   for _ in 0..64 {
     q = signs(pattern)
     noticed = notice(q)
-    var change: Tile = 0, best_gain = F32(0)
-    for spot in 0..64 {
-      gain = q[spot] * (@weight * noticed[spot] - @pull[spot]) - @weight * own_notice
-      if gain > best_gain { (change, best_gain) = (bit_for(spot), gain) }
+    var gains = [F32(0); 64]
+    for k in 0..64 {
+      gains[k] = q[k] * (@weight * noticed[k] - @pull[k]) - @weight * own_notice
     }
 
-    if change == 0 { break }
-    pattern ^= change
+    best_gain = largest(gains)
+    if not (best_gain > 0.0) { break }
+    pattern ^= bit_for(masks.bitmask_x64(k => gains[k] == best_gain).trailing_zeros())
   }
 
   pattern

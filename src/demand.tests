@@ -1,4 +1,5 @@
-import ./picture { Color, black, white }
+import ./picture { black, white }
+import ./plain/demand as plain_demand
 import ./tile { has_ink }
 
 // The cost of drawing `pixels` with a pattern, worked out from each pair of errors.
@@ -21,8 +22,7 @@ fn plain_cost(pixels: [Color; 64], paper: Color, ink: Color, pattern: Tile) -> F
 }
 
 fn demand_for(pattern: Tile) -> Demand {
-  pixels: [Shade; 64] =
-    array.filled_by(spot => Shade.of(if has_ink(pattern, spot) { white } else { black }))
+  pixels: [Color; 64] = array.filled_by(spot => if has_ink(pattern, spot) { white } else { black })
   Demand.of(pixels, Shade.of(black), Shade.of(white))
 }
 
@@ -35,7 +35,7 @@ test "a demand compares tiles as the pixels' errors do" (
   a: Tile,
   b: Tile,
 ) {
-  demand = Demand.of(array.map(pixels, color => Shade.of(color)), Shade.of(paper), Shade.of(ink))
+  demand = Demand.of(pixels, Shade.of(paper), Shade.of(ink))
   plain = plain_cost(pixels, paper, ink, a) - plain_cost(pixels, paper, ink, b)
   expect is_near(demand.cost(a) - demand.cost(b), plain)
 }
@@ -75,4 +75,26 @@ test "improving a tile never makes it worse, and mends a stray pixel" (
   demand = demand_for(wanted)
   expect demand.cost(demand.improve(start)) <= demand.cost(start) + 0.001
   expect demand.improve(wanted ^ bit_for(spot)) == wanted
+}
+
+test "a demand has the plain version's numbers, to the last bit" (
+  pixels: [Color; 64],
+  colors: (Color, Color),
+  pattern: Tile,
+  pose: Pose,
+) {
+  (paper, ink) = (Shade.of(colors.0), Shade.of(colors.1))
+  shades = array.map(pixels, color => Shade.of(color))
+  var plain = plain_demand.Demand.of(shades, paper, ink)
+  for spot in 0..64 {
+    if is_on_edge[spot] > 0.0 { plain.insist(spot, shades[spot], paper, ink, 0.1) }
+  }
+
+  var fast = Demand.of(pixels, paper, ink, 0.1)
+  plain.add(copy plain, pose)
+  fast.add(copy fast, pose)
+  expect fast.weight == plain.weight and fast.pull == plain.pull
+  expect fast.cost(pattern) == plain.cost(pattern)
+  expect fast.best_pose(pattern) == plain.best_pose(pattern)
+  expect fast.improve(pattern) == plain.improve(pattern)
 }

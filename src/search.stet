@@ -9,7 +9,8 @@
 
 import parallel
 import cpu/simd512
-import ./demand { Demand, Plane }
+import ./demand { Demand }
+import ./shade { Plane }
 import ./tile { Tile, side }
 
 const lanes = 16

@@ -5,8 +5,7 @@ import ./shade { Shade }
 import ./tile { has_ink, poses }
 
 fn demand_for(pattern: Tile) -> Demand {
-  pixels: [Shade; 64] =
-    array.filled_by(spot => Shade.of(if has_ink(pattern, spot) { white } else { black }))
+  pixels: [Color; 64] = array.filled_by(spot => if has_ink(pattern, spot) { white } else { black })
   Demand.of(pixels, Shade.of(black), Shade.of(white))
 }
 
@@ -28,9 +27,8 @@ test "it finds the plain version's tile, or one within the rounding error" (
   others: List<Tile>,
 ) {
   tiles = [first] + others
-  demands = cells.map(((pixels, paper, ink)) => {
-    Demand.of(array.map(pixels, color => Shade.of(color)), Shade.of(paper), Shade.of(ink))
-  })
+  demands =
+    cells.map(((pixels, paper, ink)) => { Demand.of(pixels, Shade.of(paper), Shade.of(ink)) })
 
   for i, found in best_tiles(demands, tiles) {
     limit = plain_cost(demands[i], tiles[found]) - rounding_allowance(demands[i])

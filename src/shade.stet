@@ -34,4 +34,24 @@ pub fn Shade.squared_distance(self, other: Shade) -> F32 {
   difference.dot(difference)
 }
 
+// A number for each spot of a cell.
+pub type Plane = [F32; 64]
+
+// A cell's shades, with each channel by itself, as vector code needs them.
+pub data Shades { red: Plane, green: Plane, blue: Plane }
+
+pub inline fn Shades.of(pixels: [Color; 64]) -> Shades {
+  var red = [F32(0); 64], green = [F32(0); 64], blue = [F32(0); 64]
+  for k in 0..64 {
+    one = Shade.of(pixels[k])
+    (red[k], green[k], blue[k]) = (one.red, one.green, one.blue)
+  }
+
+  Shades { red, green, blue }
+}
+
+pub inline fn Shades.at(self, spot: Int) -> Shade {
+  Shade { red: @red[spot], green: @green[spot], blue: @blue[spot] }
+}
+
 expect 0.99 < Shade.of(picture.black).squared_distance(Shade.of(picture.white)) < 1.01
