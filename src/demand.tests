@@ -1,5 +1,6 @@
-import ./picture { black, white }
+import ./picture { black }
 import ./plain/demand as plain_demand
+import ./samples { demand_for }
 import ./tile { has_ink }
 
 // The cost of drawing `pixels` with a pattern, worked out from each pair of errors.
@@ -19,11 +20,6 @@ fn plain_cost(pixels: [Color; 64], paper: Color, ink: Color, pattern: Tile) -> F
   }
 
   total
-}
-
-fn demand_for(pattern: Tile) -> Demand {
-  pixels: [Color; 64] = array.filled_by(spot => if has_ink(pattern, spot) { white } else { black })
-  Demand.of(pixels, Shade.of(black), Shade.of(white))
 }
 
 fn is_near(a: F64, b: F64) -> Bool { (a - b).abs() < 0.001 }

@@ -6,7 +6,7 @@ import ./cell { Cell }
 import ./demand { Demand }
 import ./lines { Crossing }
 import ./machine { Placement, TileSet }
-import ./search
+import ./search { Catalog, Query }
 import ./shade { Shade }
 import ./tile { Pose, Tile, canonical }
 
@@ -93,7 +93,8 @@ fn Layout.improve_placements(edit self, cells: [Cell], movers: [Size], neighbors
     )
   })
 
-  best = search.best_tiles(demands, @tiles)
+  catalog = Catalog.of(@tiles, List.filled_by(@tiles.size, position => position))
+  best = parallel.map(demands, wanted => catalog.best(Query.of(wanted)).position)
   chosen = parallel.filled_by(movers.size, k => {
     found = cells[movers[k]].place(u8(best[k]), demands[k].best_pose(@tiles[best[k]]))
     @best_placement(cells, movers[k], found, neighbors)

@@ -4,7 +4,7 @@ import parallel
 import ./cell { Cell }
 import ./demand { Demand }
 import ./machine { TileCount }
-import ./search
+import ./rivals
 import ./shade { Shade }
 import ./tile { Pose, Tile, canonical }
 
@@ -52,7 +52,7 @@ pub fn Groups.shrink(edit self, budget: TileCount) {
 data Merge { from: Size, into: Size, pose: Pose, extra_cost: F32 }
 
 fn Groups.possible_merges(self) -> List<Merge> {
-  others = search.best_other_tiles(@demands, @tiles)
+  others = rivals.best_other_tiles(@demands, @tiles)
   parallel.filled_by(others.size - @pinned, i => {
     from = @pinned + i
     into = Int(others[from])

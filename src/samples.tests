@@ -1,5 +1,9 @@
 // Pictures for the tests.
 import random
+import ./array
+import ./demand { Demand }
+import ./plain/demand as plain_demand
+import ./shade { Shade }
 import ./picture { Color, Picture, black, white }
 import ./png
 import ./source { Source }
@@ -32,4 +36,14 @@ pub fn opaque(art: Picture) -> png.Image {
 // `protected` has the numbers of the cells to protect.
 pub fn source_of(art: Picture, protected: [Int] = []) -> Source {
   Source { picture: art, is_protected: List.filled_by(art.pixels.size / 64, i => protected.has(i)) }
+}
+
+// The demand of a pattern in white on black.
+pub fn demand_for(pattern: Tile) -> Demand {
+  pixels: [Color; 64] = array.filled_by(spot => if has_ink(pattern, spot) { white } else { black })
+  Demand.of(pixels, Shade.of(black), Shade.of(white))
+}
+
+pub fn plain_demand_of(wanted: Demand) -> plain_demand.Demand {
+  plain_demand.Demand { weight: wanted.weight, pull: wanted.pull }
 }

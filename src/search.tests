@@ -1,12 +1,12 @@
-import ./array
-import ./picture { Color, black, white }
-import ./samples { random_patterns }
+import ./picture { Color }
+import ./plain/search as plain_search
+import ./samples { demand_for, plain_demand_of }
 import ./shade { Shade }
-import ./tile { has_ink, poses }
+import ./tile { poses }
 
-fn demand_for(pattern: Tile) -> Demand {
-  pixels: [Color; 64] = array.filled_by(spot => if has_ink(pattern, spot) { white } else { black })
-  Demand.of(pixels, Shade.of(black), Shade.of(white))
+fn best_tiles(demands: [Demand], tiles: [Tile]) -> List<u32> {
+  catalog = Catalog.of(tiles, List.filled_by(tiles.size, position => position))
+  demands.map(wanted => catalog.best(Query.of(wanted)).position)
 }
 
 // The plain version tries each pose in turn, and rounds nothing.
@@ -30,7 +30,9 @@ test "it finds the plain version's tile, or one within the rounding error" (
   demands =
     cells.map(((pixels, paper, ink)) => { Demand.of(pixels, Shade.of(paper), Shade.of(ink)) })
 
-  for i, found in best_tiles(demands, tiles) {
+  best = best_tiles(demands, tiles)
+  expect best == plain_search.best_tiles(demands.map(wanted => plain_demand_of(wanted)), tiles)
+  for i, found in best {
     limit = plain_cost(demands[i], tiles[found]) - rounding_allowance(demands[i])
     expect tiles.all(pattern => plain_cost(demands[i], pattern) >= limit)
   }
@@ -42,34 +44,16 @@ test "a lane's cost is exactly that of its rounded pull in the best pose" (
   choice: u8,
 ) {
   lane = choice % lanes
-  var batch = Batch {}
-  batch.load(lane, demand_for(wanted), no_tile)
-  scan(edit batch, [Candidate.of(pattern)], 7)
-
-  agreements = poses.map(pose => {
-    parts = fold(demand.signs(pose.apply(pattern)))
-    var total = F32(0)
-    for i in 0..64 {
-      total += F32(batch.pulls[i / 4][4 * lane + i % 4]) * parts[i] / 2.0
-    }
-
-    total
-  })
-
-  agreement = agreements.max_by(total => total) else panic("there are 8")
-  expect batch.best_costs[lane] == demand.energy(pattern) * batch.weights[lane] - agreement
-  expect batch.best[lane] == 7
+  tiles: [Tile; lanes] = array.filled_by(k => if k == lane { pattern } else { wanted })
+  costs = Query.of(demand_for(wanted)).costs(fold_tiles(tiles), [demand.energy(pattern); lanes])
+  rounded = plain_search.rounded(plain_demand_of(demand_for(wanted)))
+  expect costs[lane] == plain_search.Candidate.of(pattern).cost(rounded)
 }
 
-test "each pattern finds its twin, in any pose and beyond the first block" {
-  count = demands_per_task + lanes + 1
-  patterns = random_patterns(count)
-  twins = List.filled_by(count, i => poses[i % 8].apply(patterns[i]) ^ tile.bit_for(i % 64))
-  tiles = patterns + random_patterns(tiles_per_block - count - 5, seed: 2) + twins
-  demands = patterns.map(pattern => demand_for(pattern))
-  expect best_tiles(demands, tiles) == List.filled_by(count, i => u32(i))
-  expect best_other_tiles(demands, tiles)
-    == List.filled_by(count, i => u32(tiles_per_block - 5 + i))
+test "of the tiles that cost the same, the first wins" {
+  first = each(0, 15, 17)
+  tiles: List<Tile> = List.filled_by(40, i => if i < first { 1 } else { poses[i % 8].apply(0xF7) })
+  expect best_tiles([demand_for(0xF7)], tiles) == [u32(first)]
 }
 
 expect best_tiles([Demand {}], [5, 6]) == [0]
