@@ -4,7 +4,8 @@ import parallel
 import ./cell { Cell }
 import ./demand { Demand }
 import ./machine { TileCount }
-import ./rivals
+import ./rivals { Fate, Rivals }
+import ./search
 import ./shade { Shade }
 import ./tile { Pose, Tile, canonical }
 
@@ -45,17 +46,19 @@ pub fn Groups.shrink(edit self, budget: TileCount) {
   require @pinned <= budget
   claim @tiles.size <= budget
 
-  while @tiles.size > budget { @merge_cheapest(@tiles.size - budget) }
+  if @tiles.size <= budget { return }
+  var others = Rivals.of(@tiles)
+  while @tiles.size > budget { @merge_cheapest(edit others, @tiles.size - budget) }
 }
 
 // The cells of group `from` could show the tile of group `into`, in this pose.
 data Merge { from: Size, into: Size, pose: Pose, extra_cost: F32 }
 
-fn Groups.possible_merges(self) -> List<Merge> {
-  others = rivals.best_other_tiles(@demands, @tiles)
-  parallel.filled_by(others.size - @pinned, i => {
+fn Groups.possible_merges(self, edit others: Rivals) -> List<Merge> {
+  others.update(@tiles, @pinned, position => @demands[position])
+  parallel.filled_by(@tiles.size - @pinned, i => {
     from = @pinned + i
-    into = Int(others[from])
+    into = others.best_for(from)
     wanted = @demands[from]
     pose = wanted.best_pose(@tiles[into])
     extra_cost = wanted.cost(pose.apply(@tiles[into])) - wanted.cost(@tiles[from])
@@ -67,11 +70,9 @@ fn Groups.possible_merges(self) -> List<Merge> {
 // The rounds get smaller as the merges get more painful.
 const excess_per_merge = 4
 
-type Fate = untouched | grown | removed
-
 // Always makes at least one merge.
-fn Groups.merge_cheapest(edit self, excess: Size) {
-  var merges = @possible_merges()
+fn Groups.merge_cheapest(edit self, edit others: Rivals, excess: Size) {
+  var merges = @possible_merges(edit others)
   merges.sort_by(merge => merge.extra_cost)
 
   var fates = List.filled(@tiles.size, Fate.untouched), left = excess.ceil_div(excess_per_merge)
@@ -85,16 +86,31 @@ fn Groups.merge_cheapest(edit self, excess: Size) {
     left -= 1
   }
 
-  @tiles.parallel_each((position, edit pattern) => {
+  edit tiles = @tiles[..]
+  parallel.each_index(fates.size, position => {
     if position >= @pinned and fates[position] is :grown {
-      pattern = @demands[position].improve(pattern)
+      improved = @demands[position].improve(tiles[position])
+      if improved != tiles[position] { (tiles[position], fates[position]) = (improved, :redrawn) }
     }
   })
 
+  others.follow(fates, @tiles, moves_after(fates))
+  remove_groups(edit @tiles, fates)
+  remove_groups(edit @demands, fates)
+}
+
+// The last group takes the place of each one that's removed. Positions decide ties.
+fn remove_groups<T>(edit items: List<T>, fates: [Fate]) {
   for position in reverse 0..fates.size {
-    if fates[position] is :removed {
-      _ = @tiles.swap_remove(position)
-      _ = @demands.swap_remove(position)
-    }
+    if fates[position] is :removed { _ = items.swap_remove(position) }
   }
+}
+
+// Returns each group's position once the others have been removed.
+fn moves_after(fates: [Fate]) -> List<u32> {
+  var survivors = List.filled_by(fates.size, position => u32(position))
+  remove_groups(edit survivors, fates)
+  var moves = List.filled(fates.size, search.no_tile)
+  for position, before in survivors { moves[before] = u32(position) }
+  moves
 }

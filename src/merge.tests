@@ -1,5 +1,6 @@
 import ./picture { gray }
-import ./samples { Stamp, picture_of, random_patterns, source_of, strip_of }
+import ./plain/merge as plain_merge
+import ./samples { Stamp, picture_of, plain_demand_of, random_patterns, source_of, strip_of }
 
 fn survivors(art: picture.Picture, budget: TileCount) -> Set<Tile> {
   var groups = Groups.of(cell.cut(source_of(art)), line_weight: 0.0)
@@ -34,4 +35,23 @@ test "it stops at the budget, and not below" (patterns: List<Tile>, budget: Smal
   before = groups.tiles.size
   groups.shrink(budget)
   expect groups.tiles.size == min(before, budget)
+}
+
+// Dots and shifted copies make many tiles that cost exactly the same.
+test "it keeps the plain version's tiles, in the same order" (
+  shapes: [Tile; 3],
+  cells: [(u8, tile.Spot); 24],
+  budget: SmallBudget,
+) {
+  patterns = cells.map(((choice, spot)) => (shapes.get(choice % 5) else 0) ^ tile.bit_for(spot))
+  var groups = Groups.of(cell.cut(source_of(strip_of(patterns), [3])), line_weight: 0.2)
+  var plain = plain_merge.Groups {
+    tiles: groups.tiles,
+    pinned: groups.pinned,
+    demands: groups.demands.map(wanted => plain_demand_of(wanted)),
+  }
+
+  groups.shrink(budget)
+  plain.shrink(budget)
+  expect groups.tiles == plain.tiles
 }

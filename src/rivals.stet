@@ -1,37 +1,121 @@
 // Compares every group's demand with every other group's tile, to find the one that could best
 // stand in for its own. Each pair is compared by its sketches, and then in full if it could win.
+//
+// Each group remembers its best few rivals, so after a round of merges, most only have to be
+// compared with the tiles that changed.
 
+import hint
 import masks
 import parallel
 import cpu/simd512
 import ./array
 import ./demand { Demand }
 import ./search { Match, Query, lanes, magnitude, no_tile }
+import ./shortlist { Shortlist }
 import ./sketch { QuerySketch, TileSketch }
 import ./tile { Tile }
 
-// Returns the position of the cheapest tile for each demand, apart from the one at its own.
-pub fn best_other_tiles(demands: [Demand], tiles: [Tile]) -> List<u32> {
-  require tiles.size >= 2, demands.size == tiles.size
+// What a round of merges did to a group. A grown one has a new demand, and a redrawn one has a
+// new tile too.
+pub type Fate = untouched | grown | redrawn | removed
 
-  sketches = parallel.map(tiles, pattern => TileSketch.of(pattern))
-  order = sketch.arrange(sketches)
-  blocks = blocks_of(order, tiles, sketches)
-  var found = List.filled(order.size, Match {})
-  found.parallel_chunks(seekers_per_task, (first, edit part) => {
+// `outline` is the demand's sketch, once it's been made.
+data Entry {
+  sketch: TileSketch,
+  shortlist: Shortlist = Shortlist.new(),
+  outline: QuerySketch? = none,
+  is_redrawn: Bool = false,
+}
+
+// There's an entry for each group. `order` has their positions, with like tiles together.
+pub type Rivals { entries: List<Entry>, order: List<u32> }
+
+pub fn Rivals.of(tiles: [Tile]) -> Rivals {
+  entries = parallel.map(tiles, pattern => Entry { sketch: TileSketch.of(pattern) })
+  order = sketch.arrange(entries.size, position => entries[position].sketch)
+  Rivals { entries, order }
+}
+
+// Returns the position of the cheapest tile but the group's own, as of the last `update`.
+pub fn Rivals.best_for(self, position: Size) -> Size { @entries[position].shortlist.best() }
+
+// Finds the best rival of each group but the first `pinned`.
+pub fn Rivals.update(edit self, tiles: [Tile], pinned: Size, demand_of: pure fn(Size) -> Demand) {
+  require tiles.size >= 2
+
+  var redrawn = List<u32>(), informed = List<u32>(), uninformed = List<u32>()
+  for position in @order {
+    entry = @entries[position]
+    if entry.is_redrawn { redrawn.push(position) }
+    if position < pinned { continue }
+    if entry.shortlist.is_empty() { uninformed.push(position) } else { informed.push(position) }
+  }
+
+  @compare(uninformed, @blocks_of(@order, tiles), tiles, demand_of)
+  if not redrawn.is_empty() {
+    @compare(informed, @blocks_of(redrawn, tiles), tiles, demand_of)
+  }
+}
+
+// Small tasks share out a small search evenly, and large ones fold each block less often.
+const least_tasks = 32
+
+fn Rivals.compare(
+  edit self,
+  positions: [u32],
+  blocks: [Block],
+  tiles: [Tile],
+  demand_of: pure fn(Size) -> Demand,
+) {
+  size = (positions.size / least_tasks).round_up(64).clamp(64, seekers_per_task)
+  found = parallel.filled_by(positions.size.ceil_div(size), task => {
     var seekers = Seekers {}
-    for position in order[first..first + part.size] {
-      query = Query.of(demands[position])
-      seekers.add(position, query, QuerySketch.of(query, tiles[position]))
+    for position in positions.chunk_up_to(task, size) {
+      entry = @entries[position]
+      query = Query.of(demand_of(position))
+      outline = entry.outline else QuerySketch.of(query, tiles[position])
+      seekers.add(position, query, outline, entry.shortlist)
     }
 
-    seekers.scan(blocks, (first + part.size / 2) / lanes)
-    part.copy_from(seekers.found[..part.size])
+    seekers.scan(blocks, (task * size + seekers.count / 2) * blocks.size / positions.size)
+    List.filled_by(seekers.count, seat => (seekers.shortlists[seat], seekers.sketches[seat]))
   })
 
-  var best = List.filled(order.size, no_tile)
-  for i, position in order { best[position] = found[i].position }
-  best
+  for task, part in found {
+    for seat, (shortlist, outline) in part {
+      edit entry = @entries[positions[task * size + seat]]
+      (entry.shortlist, entry.outline) = (shortlist, outline)
+    }
+  }
+}
+
+// Follows a round of merges. `fates` and `tiles` are in the order from before it, and `moves` has
+// the position that each group has afterward.
+pub fn Rivals.follow(edit self, fates: [Fate], tiles: [Tile], moves: [u32]) {
+  @entries.parallel_chunks(1024, (first, edit entries) => {
+    for i in 0..entries.size {
+      edit entry = entries[i]
+      match fates[first + i] {
+        :untouched => {
+          entry.is_redrawn = false
+          entry.shortlist.renumber(rival => {
+            if fates[rival] is :redrawn | :removed { none } else { moves[rival] }
+          })
+        }
+        :grown => entry = Entry { sketch: entry.sketch }
+        :redrawn => entry = Entry { sketch: TileSketch.of(tiles[first + i]), is_redrawn: true }
+        :removed => {}
+      }
+    }
+  })
+
+  @order.retain(position => fates[position] is not :removed)
+  for edit position in @order { position = moves[position] }
+  for position in @order.size..fates.size {
+    if fates[position] is not :removed { @entries[moves[position]] = @entries[position] }
+  }
+
+  @entries.truncate(@order.size)
 }
 
 // Sixteen tiles. Spare lanes repeat the last of them, with `no_tile` as their position.
@@ -43,15 +127,15 @@ data Block {
   positions: [u32; lanes],
 }
 
-fn blocks_of(positions: [u32], tiles: [Tile], sketches: [TileSketch]) -> List<Block> {
+fn Rivals.blocks_of(self, positions: [u32], tiles: [Tile]) -> List<Block> {
   parallel.filled_by(positions.size.ceil_div(lanes), number => {
     members = positions.chunk_up_to(number, lanes)
     padded: [u32; lanes] = array.filled_by(k => members[min(k, members.size - 1)])
     Block {
       tiles: array.map(padded, position => tiles[position]),
-      energies: array.map(padded, position => sketches[position].energy),
-      amounts: array.map(padded, position => sketches[position].amounts),
-      handicaps: array.map(padded, position => sketches[position].handicap()),
+      energies: array.map(padded, position => @entries[position].sketch.energy),
+      amounts: array.map(padded, position => @entries[position].sketch.amounts),
+      handicaps: array.map(padded, position => @entries[position].sketch.handicap()),
       positions: array.filled_by(k => members.get(k) else no_tile),
     }
   })
@@ -71,21 +155,21 @@ type Seekers {
   queries: [Query; seekers_per_task] = [Query {}; seekers_per_task],
   sketches: [QuerySketch; seekers_per_task] = [QuerySketch {}; seekers_per_task],
   positions: [u32; seekers_per_task] = [0; seekers_per_task],
-  found: [Match; seekers_per_task] = [Match {}; seekers_per_task],
+  shortlists: [Shortlist; seekers_per_task] = [Shortlist.new(); seekers_per_task],
   count: Int where 0 <= it <= seekers_per_task = 0,
 }
 
-fn Seekers.add(edit self, position: u32, query: Query, outline: QuerySketch) {
+fn Seekers.add(edit self, position: u32, query: Query, outline: QuerySketch, known: Shortlist) {
   seat = @count
   @count += 1
   (@positions[seat], @queries[seat], @sketches[seat]) = (position, query, outline)
-  @amounts[seat] = outline.amounts
-  @set_limit(seat, F32.infinity())
+  (@amounts[seat], @shortlists[seat]) = (outline.amounts, known)
+  @set_limit(seat)
 }
 
-inline fn Seekers.set_limit(edit self, seat: Seat, limit: F32) {
-  @limits[seat] = limit
-  @least_scores[seat] = @sketches[seat].score_for(@queries[seat], limit)
+inline fn Seekers.set_limit(edit self, seat: Seat) {
+  @limits[seat] = @shortlists[seat].limit
+  @least_scores[seat] = @sketches[seat].score_for(@queries[seat], @limits[seat])
 }
 
 // Works outward from the block `home`, since the sooner good tiles are found, the more of the
@@ -105,6 +189,7 @@ simd fn Seekers.scan(edit self, blocks: [Block], home: Size) {
 // Sets a bit for each seeker for which one of the block's tiles scores enough.
 simd fn Seekers.compare_sketches(self, block: Block, edit near: [u64; seekers_per_task / 64]) {
   simd512.enable()
+  hint.no_inline()
 
   for word in 0..@count.ceil_div(64) {
     var amounts = [[u32(0); lanes]; 4], best = [[i32.min_value(); lanes]; 4]
@@ -139,6 +224,7 @@ simd fn Seekers.compare_parts(
   edit hopeful: [u16; seekers_per_task],
 ) -> Size {
   simd512.enable()
+  hint.no_inline()
 
   rows = search.fold_tiles(block.tiles)
   var count: Size = 0
@@ -164,6 +250,7 @@ simd fn Seekers.compare_parts(
 
 simd fn Seekers.compare_in_full(edit self, block: Block, seats: [u16]) {
   simd512.enable()
+  hint.no_inline()
 
   rows = search.fold_tiles(block.tiles)
   for seat in seats {
@@ -173,14 +260,12 @@ simd fn Seekers.compare_in_full(edit self, block: Block, seats: [u16]) {
     while cheap != 0 {
       lane = masks.first_set_bit(cheap)
       cheap = masks.clear_first_set_bit(cheap)
-      rival = Match { position: block.positions[lane], cost: costs[lane] }
-      if rival.position != no_tile
-          and rival.position != @positions[seat]
-          and rival.beats(@found[seat]) {
-        @found[seat] = rival
+      position = block.positions[lane]
+      if position != no_tile and position != @positions[seat] {
+        @shortlists[seat].offer(Match { position, cost: costs[lane] })
       }
     }
 
-    @set_limit(seat, @found[seat].cost)
+    @set_limit(seat)
   }
 }

@@ -2,9 +2,14 @@ import ./plain/search as plain_search
 import ./samples { demand_for, plain_demand_of, random_patterns }
 import ./tile { poses }
 
+fn best_other_tiles(demands: [Demand], tiles: [Tile]) -> List<u32> {
+  var rivals = Rivals.of(tiles)
+  rivals.update(tiles, 0, position => demands[position])
+  List.filled_by(tiles.size, position => u32(rivals.best_for(position)))
+}
+
 test "each pattern finds its twin, in any pose and beyond the first task" {
-  set_time_limit(120s)
-  count = seekers_per_task / 2 + lanes + 1
+  count = 128 + lanes + 1
   patterns = random_patterns(count)
   twins = List.filled_by(count, i => poses[i % 8].apply(patterns[i]) ^ tile.bit_for(i % 64))
   tiles = patterns + twins

@@ -169,8 +169,8 @@ fn Point.of(sketch: TileSketch, position: Size) -> Point {
 
 // Returns the tiles' positions, in an order that keeps like ones together. Sixteen tiles get a
 // second look if any of them needs it, so it's best if they all do or none does.
-pub fn arrange(sketches: [TileSketch]) -> List<u32> {
-  var points = parallel.filled_by(sketches.size, i => Point.of(sketches[i], i))
+pub fn arrange(count: Size, sketch_of: pure fn(Size) -> TileSketch) -> List<u32> {
+  var points = parallel.filled_by(count, i => Point.of(sketch_of(i), i))
   split(edit points)
   points.map(point => point.position)
 }

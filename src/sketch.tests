@@ -42,6 +42,6 @@ test "noise is ruled out for a plain shape that has a near copy" {
 
 test "arranging the tiles keeps each of them" (patterns: List<Tile>) {
   all = patterns + random_patterns(40)
-  order = arrange(all.map(pattern => TileSketch.of(pattern)))
+  order = arrange(all.size, i => TileSketch.of(all[i]))
   expect order.sorted() == List.filled_by(all.size, position => u32(position))
 }
