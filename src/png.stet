@@ -4,6 +4,7 @@ import crc
 import cursor
 import gzip
 import ./picture { Color, Length, Picture, gray }
+import ./png_rows { Rows, Shortcut }
 
 const signature: [u8; 8] = [0x89, 'P', 'N', 'G', '\r', '\n', 0x1A, '\n']
 
@@ -73,30 +74,49 @@ pub fn decode(file: [u8]) -> Image {
   chunks = read_chunks(file)
   header = chunks.header
   size = header.data_size() else fail Problem.bad_pixels
-  var data = gzip.decompress(chunks.compressed, size, :zlib) catch _ { fail Problem.bad_pixels }
+  data = gzip.decompress(chunks.compressed, size, :zlib) catch _ { fail Problem.bad_pixels }
   if data.size != size { fail Problem.bad_pixels }
 
   // The data is all there, so a header alone can't make this use much memory.
   count = header.width * header.height
-  var pixels = List.filled(count, picture.black), opacity = List.filled(count, u8(0)), at = 0
+  var pixels = List.filled(count, picture.black), opacity = List.filled(count, u8(255)), at = 0
+  shortcut = chunks.shortcut()
   for pass in header.passes() {
     columns = header.columns(pass)
-    var above = List.filled(header.bytes_for(columns), u8(0))
+    var rows = Rows.new(header.bytes_for(columns), header.bytes_for(1))
     for y in pass.top..header.height by pass.y_step {
-      filter = data[at]
-      edit row = data[at + 1..at + 1 + above.size]
-      unfilter(filter, edit row, above, header.bytes_for(1))
-      for column in 0..columns {
-        place = y * header.width + pass.left + column * pass.x_step
-        (pixels[place], opacity[place]) = chunks.pixel(row, column)
+      if not rows.advance(data[at], data[at + 1..at + 1 + rows.size]) { fail Problem.bad_pixels }
+      at += 1 + rows.size
+      start = y * header.width + pass.left
+      if pass.x_step == 1 and shortcut.read(rows.current(), edit pixels[start..start + columns]) {
+        continue
       }
 
-      above.copy_from(row)
-      at += 1 + above.size
+      for column in 0..columns {
+        place = start + column * pass.x_step
+        (pixels[place], opacity[place]) = chunks.pixel(rows.current(), column)
+      }
     }
   }
 
   Image { picture: Picture { width: header.width, height: header.height, pixels }, opacity }
+}
+
+// Returns a way to read whole rows at once, for the common kinds of opaque picture.
+fn Chunks.shortcut(self) -> Shortcut {
+  if not @transparency.is_empty() or @header.depth == 16 { return :unavailable }
+  match @header.kind {
+    :rgb => :rgb
+    :rgb_alpha => :rgb_alpha
+    :gray_alpha => :unavailable
+    :gray => Shortcut.for_palette(
+      @header.depth,
+      List.filled_by(1 << @header.depth, value => gray(to_eight_bits(value, @header.depth))),
+    )
+    :indexed => Shortcut.for_palette(@header.depth, List.filled_by(@palette.size / 3, i => {
+      Color { red: @palette[3 * i], green: @palette[3 * i + 1], blue: @palette[3 * i + 2] }
+    }))
+  }
 }
 
 fn read_chunks(file: [u8]) -> Chunks {
@@ -132,40 +152,6 @@ fn read_header(body: [u8]) -> Header {
   kind = Kind.all.first_where(kind => kind.code == code) else fail Problem.bad_header
   if not kind.depths.has(depth) or interlace > 1 { fail Problem.bad_header }
   Header { width, height, kind, depth, is_interlaced: interlace == 1 }
-}
-
-// Each byte is stored as its difference from a guess, which is made from the bytes near it.
-fn unfilter(filter: u8, edit row: [u8], above: [u8], pixel_size: Int) {
-  if filter > 4 { fail Problem.bad_pixels }
-  for i in 0..row.size {
-    (left, corner) = if i < pixel_size {
-      (u8(0), u8(0))
-    } else {
-      (row[i - pixel_size], above[i - pixel_size])
-    }
-
-    row[i] = row[i] +% match filter {
-      0 => 0
-      1 => left
-      2 => above[i]
-      3 => u8((Int(left) + Int(above[i])) / 2)
-      else => paeth(left, above[i], corner)
-    }
-  }
-}
-
-fn paeth(left: u8, up: u8, corner: u8) -> u8 {
-  estimate = Int(left) + Int(up) - Int(corner)
-  from_left = (estimate - left).abs()
-  from_up = (estimate - up).abs()
-  from_corner = (estimate - corner).abs()
-  if from_left <= min(from_up, from_corner) {
-    left
-  } else if from_up <= from_corner {
-    up
-  } else {
-    corner
-  }
 }
 
 // Returns the color and the opacity of one pixel of a row.
@@ -217,10 +203,13 @@ pub fn encode(source: Picture) -> List<u8> {
   header.extend([8, Kind.rgb.code, 0, 0, 0])
 
   // Rows aren't filtered, since tiles repeat exactly and compress best as they are.
-  var data = List<u8>()
-  for row in source.pixels.chunks(source.width) {
-    data.push(0)
-    for color in row { data.extend([color.red, color.green, color.blue]) }
+  stride = 1 + 3 * source.width
+  var data = List.filled(stride * source.height, u8(0))
+  for y in 0..source.height {
+    png_rows.write_rgb(
+      source.pixels.chunk(y, source.width),
+      edit data[stride * y + 1..stride * (y + 1)],
+    )
   }
 
   var file = copy signature[..]

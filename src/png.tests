@@ -1,3 +1,5 @@
+import random
+
 // Builds a file from the standard's own terms. `data` is the rows, each after its filter's number.
 fn file_of(
   size: (u32, u32),
@@ -97,4 +99,100 @@ test "any rows under any header are read or refused" (
   file = file_of((width, height), depth, kind, rows, [("PLTE", bytes)], u8(Int(is_interlaced)))
   image = decode(file) catch :bad_pixels | :bad_palette { return }
   expect image.picture.width == width and image.picture.height == height
+}
+
+// The plain version undoes the filters a byte at a time, and reads one pixel at a time.
+fn plain_decode(file: [u8]) -> Image {
+  chunks = read_chunks(file)
+  header = chunks.header
+  size = header.data_size() else fail Problem.bad_pixels
+  var data = gzip.decompress(chunks.compressed, size, :zlib) catch _ { fail Problem.bad_pixels }
+  if data.size != size { fail Problem.bad_pixels }
+
+  count = header.width * header.height
+  var pixels = List.filled(count, picture.black), opacity = List.filled(count, u8(0)), at = 0
+  for pass in header.passes() {
+    columns = header.columns(pass)
+    var above = List.filled(header.bytes_for(columns), u8(0))
+    for y in pass.top..header.height by pass.y_step {
+      filter = data[at]
+      edit row = data[at + 1..at + 1 + above.size]
+      unfilter(filter, edit row, above, header.bytes_for(1))
+      for column in 0..columns {
+        place = y * header.width + pass.left + column * pass.x_step
+        (pixels[place], opacity[place]) = chunks.pixel(row, column)
+      }
+
+      above.copy_from(row)
+      at += 1 + above.size
+    }
+  }
+
+  Image { picture: Picture { width: header.width, height: header.height, pixels }, opacity }
+}
+
+fn unfilter(filter: u8, edit row: [u8], above: [u8], pixel_size: Int) {
+  if filter > 4 { fail Problem.bad_pixels }
+  for i in 0..row.size {
+    (left, corner) = if i < pixel_size {
+      (u8(0), u8(0))
+    } else {
+      (row[i - pixel_size], above[i - pixel_size])
+    }
+
+    row[i] = row[i] +% match filter {
+      0 => 0
+      1 => left
+      2 => above[i]
+      3 => u8((Int(left) + Int(above[i])) / 2)
+      else => paeth(left, above[i], corner)
+    }
+  }
+}
+
+fn paeth(left: u8, up: u8, corner: u8) -> u8 {
+  estimate = Int(left) + Int(up) - Int(corner)
+  from_left = (estimate - left).abs()
+  from_up = (estimate - up).abs()
+  from_corner = (estimate - corner).abs()
+  if from_left <= min(from_up, from_corner) {
+    left
+  } else if from_up <= from_corner {
+    up
+  } else {
+    corner
+  }
+}
+
+test "it reads or refuses a file as the plain version does" (
+  kind: Kind,
+  shape: (u8, u8, u8),
+  seed: u16,
+  colors: u8,
+  is_interlaced: Bool,
+  has_transparency: Bool,
+) {
+  (width, height) = (1 + shape.0 % 80, 1 + shape.1 % 5)
+  depth = kind.depths[shape.2 % kind.depths.size]
+  header = Header { width, height, kind, depth, is_interlaced }
+  var rng = random.new(seed), rows = List<u8>()
+  for pass in header.passes() {
+    for _ in 0..header.rows(pass) {
+      // Unfiltered rows of one or two values are opaque, or keep within a palette.
+      (filter, low, spread) = (rng.below(5), rng.below(2) * 255, [1, 2, 256][rng.below(3)])
+      rows.push(u8(filter))
+      for _ in 0..header.bytes_for(header.columns(pass)) { rows.push(u8(low ^ rng.below(spread))) }
+    }
+  }
+
+  palette = List.filled_by(3 * (256 >> (colors % 8)) + colors / 128, _ => u8(rng.below(256)))
+  var extras: List<(Text, List<u8>)> = [("PLTE", palette)]
+  if has_transparency { extras.push(("tRNS", [0, 1, 0, 0, 0, 0])) }
+  file = file_of((width, height), depth, kind, rows, extras, u8(Int(is_interlaced)))
+  expected = plain_decode(file) catch :bad_palette {
+    expect decode(file) fails :bad_palette
+    return
+  }
+
+  expect decode(file) == expected
 }

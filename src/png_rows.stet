@@ -1,0 +1,186 @@
+// The loops over a PNG file's rows, in vector code.
+
+import cpu/simd512
+import ./array
+import ./picture { Color }
+
+// No pixel has more bytes than this, so one short vector holds any.
+const widest = 8
+
+type PixelSize = Int where 1 <= it <= widest
+
+// Undoes the filters of one row after another. Each list has room for a vector past the row's end.
+pub type Rows {
+  pub readonly size: Size,
+  pixel_size: PixelSize,
+  stored: List<u8>,
+  row: List<u8>,
+  above: List<u8>,
+}
+
+pub fn Rows.new(size: Size, pixel_size: PixelSize) -> Rows {
+  blank = List.filled(size + widest, u8(0))
+  Rows { size, pixel_size, stored: blank, row: blank, above: blank }
+}
+
+pub fn Rows.current(self) -> [u8] { @row[..@size] }
+
+// Each byte is stored as its difference from a guess, which is made from the bytes near it.
+// Returns false if there's no such filter.
+pub simd fn Rows.advance(edit self, filter: u8, stored: [u8]) -> Bool {
+  require stored.size == @size
+
+  swap(edit @row, edit @above)
+  match filter {
+    0 => @row[..@size].copy_from(stored)
+    1 => @add_guesses(stored, (left, _, _) => left)
+    2 => add_above(stored, @above[..@size], edit @row[..@size])
+    3 => @add_guesses(stored, (left, up, _) => (left +% up) >> 1)
+    4 => @add_guesses(stored, (left, up, corner) => paeth(left, up, corner))
+    else => return false
+  }
+
+  true
+}
+
+inline fn add_above(stored: [u8], above: [u8], edit row: [u8]) {
+  require above.size == stored.size, row.size == stored.size
+
+  for i in 0..stored.size { row[i] = stored[i] +% above[i] }
+}
+
+// Does a pixel at a time. The lanes past its end write bytes that the next pixel then replaces.
+inline fn Rows.add_guesses(edit self, stored: [u8], guess: fn(i16, i16, i16) -> i16) {
+  @stored[..@size].copy_from(stored)
+  (padded, above, step) = (@stored[..], @above[..], @pixel_size)
+  edit row = @row[..]
+  var left = [i16(0); widest], corner = [i16(0); widest], at: Size = 0
+  while at < stored.size {
+    (differences, ups) = (padded[at..at + widest], above[at..at + widest])
+    edit pixel = row[at..at + widest]
+    var up = [i16(0); widest], difference = [i16(0); widest]
+    for k in 0..widest { up[k] = i16(ups[k]) }
+    for k in 0..widest { difference[k] = i16(differences[k]) }
+    for k in 0..widest {
+      left[k] = (difference[k] +% guess(left[k], up[k], corner[k])) & 255
+    }
+
+    for k in 0..widest { pixel[k] = u8.wrap(left[k]) }
+    corner = up
+    at += step
+  }
+}
+
+// Returns the neighbor that's nearest to left + up - corner. All three are bytes, so nothing wraps.
+inline fn paeth(left: i16, up: i16, corner: i16) -> i16 {
+  threshold = (3 *% corner -% up) -% left
+  (low, high) = (min(left, up), max(left, up))
+  unless_high = if high <= threshold { low } else { corner }
+  if threshold <= low { high } else { unless_high }
+}
+
+// A vector looks up this many colors at once.
+const short_palette = 64
+
+pub data Palette { depth: Int, colors: List<Color>, channels: [[u8; short_palette]; 3] }
+
+pub type Shortcut = rgb | rgb_alpha | indexed(Palette) | unavailable
+
+pub fn Shortcut.for_palette(depth: Int, take colors: List<Color>) -> Shortcut {
+  first: [Color; short_palette] = array.filled_by(i => colors.get(i) else picture.black)
+  channels = [
+    array.map(first, color => color.red),
+    array.map(first, color => color.green),
+    array.map(first, color => color.blue),
+  ]
+
+  :indexed(Palette { depth, colors, channels })
+}
+
+// Reads a row's pixels. Returns false if they have to be read one at a time, which includes any row
+// with a pixel that's transparent or isn't in the palette.
+pub fn Shortcut.read(self, row: [u8], edit pixels: [Color]) -> Bool {
+  match self {
+    :rgb => read_rgb(row, edit pixels)
+    :rgb_alpha => read_rgb_alpha(row, edit pixels)
+    :indexed(palette) => {
+      if palette.depth == 8 { return palette.look_up(row, edit pixels) }
+      palette.look_up(unpack(row, palette.depth)[..pixels.size], edit pixels)
+    }
+    :unavailable => false
+  }
+}
+
+simd fn read_rgb(row: [u8], edit pixels: [Color]) -> Bool {
+  require row.size == 3 * pixels.size
+
+  simd512.enable()
+  for i in 0..pixels.size {
+    pixels[i] = Color { red: row[3 * i], green: row[3 * i + 1], blue: row[3 * i + 2] }
+  }
+
+  true
+}
+
+simd fn read_rgb_alpha(row: [u8], edit pixels: [Color]) -> Bool {
+  require row.size == 4 * pixels.size
+
+  simd512.enable()
+  var least = u8(255)
+  for i in 0..pixels.size {
+    pixels[i] = Color { red: row[4 * i], green: row[4 * i + 1], blue: row[4 * i + 2] }
+    least = min(least, row[4 * i + 3])
+  }
+
+  least == 255
+}
+
+// For the depths 1, 2 and 4, the samples that are packed in each byte, with a byte for each.
+const unpacked: [[u64; 256]; 3] = array.filled_by(i => array.filled_by(byte => {
+  depth = 1 << i
+  var samples = u64(0)
+  for k in 0..8 / depth {
+    samples |= u64((byte >> (8 - depth * (k + 1))) % (1 << depth)) << (8 * k)
+  }
+
+  samples
+}))
+
+fn unpack(row: [u8], depth: Int) -> List<u8> {
+  (table, step) = (unpacked[depth / 2][..], 8 / depth)
+  var samples = List.filled(row.size * step + 8, u8(0))
+  for i, byte in row { samples.store_le64(i * step, table[byte]) }
+  samples
+}
+
+simd fn Palette.look_up(self, indexes: [u8], edit pixels: [Color]) -> Bool {
+  require indexes.size == pixels.size
+
+  simd512.enable()
+  var highest = u8(0)
+  for index in indexes { highest = max(highest, index) }
+  if highest >= @colors.size { return false }
+  if highest >= short_palette {
+    for i, index in indexes { pixels[i] = @colors[index] }
+    return true
+  }
+
+  [reds, greens, blues] = @channels
+  for i in 0..indexes.size {
+    index = indexes[i] & (short_palette - 1)
+    pixels[i] = Color { red: reds[index], green: greens[index], blue: blues[index] }
+  }
+
+  true
+}
+
+pub simd fn write_rgb(pixels: [Color], edit row: [u8]) {
+  require row.size == 3 * pixels.size
+
+  simd512.enable()
+  for i in 0..pixels.size {
+    row[3 * i] = pixels[i].red
+    row[3 * i + 1] = pixels[i].green
+    row[3 * i + 2] = pixels[i].blue
+  }
+}
