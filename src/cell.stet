@@ -3,7 +3,7 @@
 import parallel
 import ./array
 import ./demand { Demand }
-import ./lines { Crossing }
+import ./lines { Crossing, Crossings }
 import ./machine { Placement }
 import ./picture { Color }
 import ./shade { Shade }
@@ -20,11 +20,13 @@ pub data Cell {
   has_extra_colors: Bool,
   is_protected: Bool = false,
   is_odd: Bool = false,  // Odd and even cells alternate, like the squares of a chessboard.
-  crossings: List<Crossing> = [],
+  crossings: Crossings = Crossings {},
+  columns: Int = 1,  // How many cells its picture has in a row.
 }
 
 // Returns a picture's cells, in rows from the top left.
 pub fn cut(art: Source) -> List<Cell> {
+  crossings = lines.crossings_in(art.picture)
   parallel.filled_by(art.is_protected.size, index => {
     (left, top) = art.corner_of(index)
     pixels: [Color; 64] =
@@ -33,7 +35,8 @@ pub fn cut(art: Source) -> List<Cell> {
       ..Cell.of(pixels),
       is_protected: art.is_protected[index],
       is_odd: (left + top) / side % 2 == 1,
-      crossings: lines.crossings_at(art.picture, left, top),
+      crossings: crossings[index],
+      columns: art.columns(),
     }
   })
 }
@@ -62,10 +65,10 @@ pub fn Cell.demand(
 ) -> Demand {
   (paper_shade, ink_shade) = (Shade.of(paper), Shade.of(ink))
   var wanted = Demand.of(@pixels, paper_shade, ink_shade, lines.stub_share * line_weight)
-  for crossing in @crossings {
+  @crossings.each((_, crossing) => {
     target = Shade.of(@pixels[crossing.spot]).plus(neighbor_error(crossing))
     wanted.insist(crossing.spot, target, paper_shade, ink_shade, line_weight)
-  }
+  })
 
   wanted.scale(@prominence())
   wanted

@@ -1,10 +1,10 @@
 // Shows and counts the differences between a picture and its preview.
 
-import ./lines
+import ./lines { Crossings }
 import ./picture { Color, Picture }
 import ./shade { Shade }
 import ./source { Source }
-import ./tile { Tile }
+import ./tile { Tile, side }
 
 // `broken_pixels` counts the pixels at cells' edges where a line no longer meets its other half.
 pub data Damage { map: Picture, changed_cells: Size, changed_pixels: Size, broken_pixels: Size }
@@ -15,8 +15,9 @@ pub fn assess(art: Source, preview: Picture) -> Damage {
   require preview.width == art.picture.width, preview.height == art.picture.height
 
   var damage = Damage { map: preview, changed_cells: 0, changed_pixels: 0, broken_pixels: 0 }
+  crossings = lines.crossings_in(art.picture)
   for index, is_protected in art.is_protected {
-    broken = broken_spots(art, preview, index)
+    broken = broken_spots(art, preview, index, crossings[index])
     var changed = 0
     for spot in 0..64 {
       pixel = art.pixel_of(index, spot)
@@ -41,14 +42,21 @@ pub fn assess(art: Source, preview: Picture) -> Damage {
 }
 
 // Returns a bit for each spot of a cell where a line is broken.
-fn broken_spots(art: Source, preview: Picture, index: Int) -> Tile {
+fn broken_spots(art: Source, preview: Picture, index: Int, crossings: Crossings) -> Tile {
   var broken: Tile = 0
   (left, top) = art.corner_of(index)
-  for crossing in lines.crossings_at(art.picture, left, top) {
+  crossings.each((exit, crossing) => {
     own = error_at(art, preview, art.pixel_of(index, crossing.spot))
-    other = error_at(art, preview, art.pixel_of(index + crossing.cells_away, crossing.across))
-    if crossing.is_broken(own, other) { broken |= tile.bit_for(crossing.spot) }
-  }
+    other = error_at(
+      art,
+      preview,
+      art.pixel_of(index + crossing.cells_away(art.columns()), crossing.across),
+    )
+    (x, y) = (left + crossing.spot % side, top + crossing.spot / side)
+    if lines.is_broken(art.picture, x, y, exit, own, other) {
+      broken |= tile.bit_for(crossing.spot)
+    }
+  })
 
   broken
 }

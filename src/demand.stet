@@ -129,8 +129,7 @@ pub simd fn energy(pattern: Tile) -> F32 {
 
 pub data Demand { weight: F32 = 0.0, pull: Plane = [0.0; 64] }
 
-const is_on_edge: Plane =
-  array.filled_by(spot => F32(Int(spot % side is 0 | 7 or spot / side is 0 | 7)))
+const is_on_edge: Plane = array.filled_by(spot => F32(Int(tile.edge_spots.has(spot))))
 
 // The demand of these pixels, when they're to be drawn in `paper` and `ink`. It insists on each
 // pixel of the edge with `edge_strength`.

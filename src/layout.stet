@@ -51,7 +51,7 @@ fn Layout.neighbor_error(
   crossing: Crossing,
   neighbors: Neighbors,
 ) -> Shade {
-  other = index + crossing.cells_away
+  other = index + crossing.cells_away(cells[index].columns)
   match neighbors {
     :as_painted => Shade {}
     :as_placed => cells[other].error_at(@placements[other], @tiles, crossing.across)
@@ -134,12 +134,12 @@ fn Layout.cost_of(
 ) -> F32 {
   errors: [Shade; 64] = array.filled_by(spot => cells[index].error_at(option, @tiles, spot))
   var breaks = F32(0)
-  for spot in lines.edge_spots { breaks += lines.stub_share * errors[spot].dot(errors[spot]) }
-  for crossing in cells[index].crossings {
+  for spot in tile.edge_spots { breaks += lines.stub_share * errors[spot].dot(errors[spot]) }
+  cells[index].crossings.each((_, crossing) => {
     breaks += errors[crossing.spot].squared_distance(
       @neighbor_error(cells, index, crossing, neighbors)
     )
-  }
+  })
 
   cells[index].prominence() * (demand.cost_of_errors(errors) + @line_weight * breaks)
 }

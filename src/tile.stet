@@ -10,6 +10,9 @@ pub type Spot = Int where 0 <= it < 64
 // Returns the spot of a picture's pixel within its cell.
 pub fn spot_at(x: Size, y: Size) -> Spot { y % side * side + x % side }
 
+pub const edge_spots =
+  List.filled_by(64, spot => spot).filter(spot => spot % side is 0 | 7 or spot / side is 0 | 7)
+
 // A set bit is ink, and a clear one is paper. The highest bit is the top left pixel.
 pub type Tile = u64
 
