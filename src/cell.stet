@@ -1,6 +1,8 @@
 // The cells of the artist's pictures, and the best two colors for each.
 
+import masks
 import parallel
+import cpu/simd512
 import ./array
 import ./demand { Demand }
 import ./lines { Crossing, Crossings }
@@ -8,7 +10,8 @@ import ./machine { Placement }
 import ./picture { Color }
 import ./shade { Shade }
 import ./source { Source }
-import ./tile { Flip, Pose, Spot, Tile, bit_for, has_ink, side }
+import ./stack { Stack, lanes }
+import ./tile { Flip, Pose, Spot, Tile, has_ink, side }
 
 // `pattern` in `paper` and `ink` is how the cell would look with a tile of its own. That's exactly
 // its pixels, unless it has extra colors.
@@ -16,6 +19,7 @@ pub data Cell {
   pixels: [Color; 64],
   paper: Color,
   ink: Color,
+  typical: Color,  // The best color for it, if it can only have one.
   pattern: Tile,
   has_extra_colors: Bool,
   is_protected: Bool = false,
@@ -27,26 +31,59 @@ pub data Cell {
 // Returns a picture's cells, in rows from the top left.
 pub fn cut(art: Source) -> List<Cell> {
   crossings = lines.crossings_in(art.picture)
-  parallel.filled_by(art.is_protected.size, index => {
+  var cells = parallel.filled_by(art.is_protected.size, index => {
     (left, top) = art.corner_of(index)
-    pixels: [Color; 64] =
-      array.filled_by(spot => art.picture.at(left + spot % side, top + spot / side))
     Cell {
-      ..Cell.of(pixels),
+      ..Cell.of(art.picture.cell_at(left, top)),
       is_protected: art.is_protected[index],
       is_odd: (left + top) / side % 2 == 1,
       crossings: crossings[index],
       columns: art.columns(),
     }
   })
+
+  cells.parallel_chunks(16 * lanes, (_, edit part) => choose_colors(edit part))
+  cells
 }
 
-pub fn Cell.of(pixels: [Color; 64]) -> Cell {
+// If the cell has extra colors, it has no pattern until `choose_colors`.
+pub simd fn Cell.of(pixels: [Color; 64]) -> Cell {
+  simd512.enable()
+
   paper = pixels[0]
-  ink = pixels.first_where(color => color != paper) else paper
-  if pixels.any(color => color != paper and color != ink) { return reduce_colors(pixels) }
-  pattern = pattern_where(spot => pixels[spot] != paper)
-  Cell { pixels, paper, ink, pattern, has_extra_colors: false }
+  inked = ~spots_of(paper, pixels)
+  ink = if inked == 0 { paper } else { pixels[masks.first_set_bit(inked)] }
+  has_extra_colors = (inked & ~spots_of(ink, pixels)) != 0
+  Cell { pixels, paper, ink, typical: paper, pattern: inked.reverse_bits(), has_extra_colors }
+}
+
+// The lowest bit is the first spot.
+inline fn spots_of(color: Color, pixels: [Color; 64]) -> u64 {
+  masks.bitmask_x64(spot => {
+    (pixels[spot].red == color.red)
+      & (pixels[spot].green == color.green)
+      & (pixels[spot].blue == color.blue)
+  })
+}
+
+pub fn choose_colors(edit cells: [Cell]) {
+  var stacked = Stack.new()
+  for first in 0..cells.size by lanes {
+    edit batch = cells[first..min(first + lanes, cells.size)]
+    stacked.load(array.filled_by(lane => batch[min(lane, batch.size - 1)].pixels))
+    typical = stacked.typical_colors()
+    for lane in 0..batch.size { batch[lane].typical = Color.of_packed(typical[lane]) }
+    if not batch.any(one => one.has_extra_colors) { continue }
+    split = stacked.split()
+    for lane in 0..batch.size {
+      edit one = batch[lane]
+      if one.has_extra_colors {
+        (one.paper, one.ink) =
+          (Color.of_packed(split.papers[lane]), Color.of_packed(split.inks[lane]))
+        one.pattern = split.pattern(lane)
+      }
+    }
+  }
 }
 
 // A flat cell has one color, so it needs no tile of its own.
@@ -93,8 +130,7 @@ pub fn Cell.place(self, index: u8, pose: Pose) -> Placement {
 
 // Shows the cell in one color, for which any tile will do.
 pub fn Cell.place_flat(self) -> Placement {
-  color = if @is_flat() { @paper } else { @pixels[most_typical(@shades(), every_spot)] }
-  Placement { tile: 0, flip: Flip {}, paper: color, ink: color }
+  Placement { tile: 0, flip: Flip {}, paper: @typical, ink: @typical }
 }
 
 // Gives a placement the two of this cell's colors that best suit its pattern.
@@ -109,44 +145,7 @@ pub fn Cell.recolor(self, placed: Placement, tiles: [Tile]) -> Placement {
   }
 }
 
-fn pattern_where(is_ink: fn(Int) -> Bool) -> Tile {
-  var pattern: Tile = 0
-  for spot in 0..64 {
-    pattern |= if is_ink(spot) { bit_for(spot) } else { 0 }
-  }
-
-  pattern
-}
-
 const every_spot = u64.max_value()
-const clustering_rounds = 3
-
-// Splits the pixels into two clusters, starting from two that are far apart. Each cluster has
-// the pixel that it's gathered around, so neither is ever empty.
-fn reduce_colors(pixels: [Color; 64]) -> Cell {
-  shades = array.map(pixels, color => Shade.of(color))
-  var paper = farthest_from(mean(shades, every_spot), shades)
-  var ink = farthest_from(shades[paper], shades)
-  var pattern = nearer_to_ink(shades, paper, ink)
-  for _ in 0..clustering_rounds {
-    (paper, ink) = (most_typical(shades, ~pattern), most_typical(shades, pattern))
-    previous = replace(edit pattern, nearer_to_ink(shades, paper, ink))
-    if pattern == previous { break }
-  }
-
-  Cell { pixels, paper: pixels[paper], ink: pixels[ink], pattern, has_extra_colors: true }
-}
-
-fn nearer_to_ink(shades: [Shade; 64], paper: Int, ink: Int) -> Tile {
-  pattern_where(
-    spot => shades[spot].squared_distance(shades[ink])
-      < shades[spot].squared_distance(shades[paper])
-  )
-}
-
-fn farthest_from(origin: Shade, shades: [Shade; 64]) -> Int {
-  shades.find_max_by(other => other.squared_distance(origin)) else panic("a cell has pixels")
-}
 
 fn mean(shades: [Shade; 64], spots: Tile) -> Shade {
   require spots != 0

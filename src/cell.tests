@@ -1,8 +1,10 @@
+import random
 import ./picture { gray }
+import ./plain/cell as plain_cell
 import ./samples { source_of }
 
 fn cell_where(color_at: fn(Int) -> Color) -> Cell {
-  Cell.of(array.filled_by(spot => color_at(spot)))
+  cut(source_of(picture.paint(8, 8, (x, y) => color_at(8 * y + x))))[0]
 }
 
 fn Cell.as_drawn(self, spot: Int) -> Color {
@@ -17,7 +19,7 @@ test "a cell of one or two colors is kept exactly" (pattern: Tile, first: Color,
 }
 
 test "a cell of more colors gets two of its own" (pixels: [Color; 64]) {
-  cell = Cell.of(pixels)
+  cell = cell_where(spot => pixels[spot])
   expect cell.has_extra_colors == (Set.of(pixels).size > 2)
   expect pixels.has(cell.paper) and pixels.has(cell.ink)
   expect cell.is_flat() == (Set.of(pixels).size == 1)
@@ -40,4 +42,16 @@ test "cells are cut in rows" {
   cells = cut(source_of(picture.paint(24, 16, (x, y) => gray(u8(x / 8 + 10 * (y / 8)))), [4]))
   expect cells.map(cell => cell.paper.red) == [0, 1, 2, 10, 11, 12]
   expect cells.map(cell => cell.is_protected) == [false, false, false, false, true, false]
+}
+
+// With few colors, many pixels are equally far from an average.
+test "cells get the plain version's colors" (colors: [Color; 7], seed: u16) {
+  var rng = random.new(seed)
+  art = source_of(picture.paint(8 * (lanes + 1), 8, (x, _) => colors[rng.below(1 + x / 8 % 7)]))
+  plain = plain_cell.cut(art)
+  for i, cell in cut(art) {
+    expect (cell.paper, cell.ink, cell.pattern) == (plain[i].paper, plain[i].ink, plain[i].pattern)
+    expect cell.has_extra_colors == plain[i].has_extra_colors
+    expect cell.place_flat() == plain[i].place_flat()
+  }
 }

@@ -42,7 +42,8 @@ test "each turn lowers the cost or leaves it, and invents no color" (
   tiles: [Tile; 2],
   minds_lines: Bool,
 ) {
-  cells = pixels.map(one => Cell.of(one))
+  var cells = pixels.map(one => Cell.of(one))
+  cell.choose_colors(edit cells)
   var layout = Layout.of(cells, copy tiles[..], F32(Int(minds_lines)))
   var cost = layout.total_cost(cells)
   for turn in 0..4 {

@@ -7,6 +7,13 @@ pub const white = Color { red: 255, green: 255, blue: 255 }
 
 pub fn gray(level: u8) -> Color { Color { red: level, green: level, blue: level } }
 
+// Vector code holds a color in one word, with red in the lowest byte.
+pub inline fn Color.packed(self) -> u32 { u32(@red) | (u32(@green) << 8) | (u32(@blue) << 16) }
+
+pub inline fn Color.of_packed(word: u32) -> Color {
+  Color { red: u8.wrap(word), green: u8.wrap(word >> 8), blue: u8.wrap(word >> 16) }
+}
+
 // A width or a height in pixels. The limit is PNG's.
 pub type Length = Int where 1 <= it < 1 << 31
 
@@ -18,6 +25,17 @@ pub fn Picture.at(self, x: Int, y: Int) -> Color {
   require 0 <= x < @width, 0 <= y < @height
 
   @pixels[y * @width + x]
+}
+
+// Returns the pixels of the cell whose top left one is at `left` and `top`.
+pub inline fn Picture.cell_at(self, left: Size, top: Size) -> [Color; 64] {
+  var pixels = [black; 64]
+  for y in 0..8 {
+    start = (top + y) * @width + left
+    pixels[8 * y..8 * y + 8].copy_from(@pixels[start..start + 8])
+  }
+
+  pixels
 }
 
 pub fn paint(width: Length, height: Length, color_at: fn(Int, Int) -> Color) -> Picture {

@@ -5,11 +5,24 @@ import ./picture { Color }
 pub data Shade { red: F32 = 0.0, green: F32 = 0.0, blue: F32 = 0.0 }
 
 // The eye is most sensitive to green, and least to blue. Black and white are about 1 apart.
+inline fn Shade.of_levels(red: F32, green: F32, blue: F32) -> Shade {
+  Shade { red: red * (0.53 / 255.0), green: green * (0.74 / 255.0), blue: blue * (0.41 / 255.0) }
+}
+
 pub fn Shade.of(color: Color) -> Shade {
+  Shade.of_levels(F32(color.red), F32(color.green), F32(color.blue))
+}
+
+pub inline fn Shade.of_packed(word: u32) -> Shade {
+  Shade.of_levels(F32(i32(word & 255)), F32(i32((word >> 8) & 255)), F32(i32((word >> 16) & 255)))
+}
+
+// Chooses each channel by itself, which vector code can do.
+pub inline fn Shade.choose(is_first: Bool, first: Shade, second: Shade) -> Shade {
   Shade {
-    red: F32(color.red) * (0.53 / 255.0),
-    green: F32(color.green) * (0.74 / 255.0),
-    blue: F32(color.blue) * (0.41 / 255.0),
+    red: if is_first { first.red } else { second.red },
+    green: if is_first { first.green } else { second.green },
+    blue: if is_first { first.blue } else { second.blue },
   }
 }
 
