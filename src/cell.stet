@@ -5,13 +5,13 @@ import parallel
 import cpu/simd512
 import ./array
 import ./demand { Demand }
-import ./lines { Crossing, Crossings }
+import ./lines { Crossings }
 import ./machine { Placement }
 import ./picture { Color }
 import ./shade { Shade }
 import ./source { Source }
 import ./stack { Stack, lanes }
-import ./tile { Flip, Pose, Spot, Tile, has_ink, side }
+import ./tile { Flip, Pose, Spot, Tile, side }
 
 // `pattern` in `paper` and `ink` is how the cell would look with a tile of its own. That's exactly
 // its pixels, unless it has extra colors.
@@ -89,22 +89,24 @@ pub fn choose_colors(edit cells: [Cell]) {
 // A flat cell has one color, so it needs no tile of its own.
 pub fn Cell.is_flat(self) -> Bool { @paper == @ink }
 
-pub fn Cell.shades(self) -> [Shade; 64] { array.map(@pixels, color => Shade.of(color)) }
-
 // The cell's demand in these colors. Wherever a line leaves the cell, it also asks for the same
-// error as the neighbor has at the line's other end, so that the two still meet.
-pub fn Cell.demand(
+// error as the neighbor has at the line's other end, so that the two still meet. `neighbor_error`
+// gives that for each crossing in turn, by its number.
+pub simd fn Cell.demand(
   self,
   paper: Color,
   ink: Color,
   line_weight: F32,
-  neighbor_error: fn(Crossing) -> Shade,
+  neighbor_error: fn(Int) -> Shade,
 ) -> Demand {
+  simd512.enable()
+
   (paper_shade, ink_shade) = (Shade.of(paper), Shade.of(ink))
-  var wanted = Demand.of(@pixels, paper_shade, ink_shade, lines.stub_share * line_weight)
+  var wanted = Demand.of(@pixels, paper_shade, ink_shade, lines.stub_share * line_weight), next = 0
   @crossings.each((_, crossing) => {
-    target = Shade.of(@pixels[crossing.spot]).plus(neighbor_error(crossing))
+    target = Shade.of(@pixels[crossing.spot]).plus(neighbor_error(next))
     wanted.insist(crossing.spot, target, paper_shade, ink_shade, line_weight)
+    next += 1
   })
 
   wanted.scale(@prominence())
@@ -131,42 +133,4 @@ pub fn Cell.place(self, index: u8, pose: Pose) -> Placement {
 // Shows the cell in one color, for which any tile will do.
 pub fn Cell.place_flat(self) -> Placement {
   Placement { tile: 0, flip: Flip {}, paper: @typical, ink: @typical }
-}
-
-// Gives a placement the two of this cell's colors that best suit its pattern.
-pub fn Cell.recolor(self, placed: Placement, tiles: [Tile]) -> Placement {
-  pattern = placed.pattern(tiles)
-  if pattern == 0 or pattern == every_spot { return @place_flat() }
-  shades = @shades()
-  Placement {
-    ..placed,
-    paper: @pixels[most_typical(shades, ~pattern)],
-    ink: @pixels[most_typical(shades, pattern)],
-  }
-}
-
-const every_spot = u64.max_value()
-
-fn mean(shades: [Shade; 64], spots: Tile) -> Shade {
-  require spots != 0
-
-  var total = Shade {}
-  for spot in 0..64 {
-    total = total.plus(shades[spot].times(F32(Int(has_ink(spots, spot)))))
-  }
-
-  total.times(1.0 / F32(spots.count_ones()))
-}
-
-// Returns the one of these spots whose color is nearest to their average. The average itself
-// would be a color that the artist never used.
-fn most_typical(shades: [Shade; 64], spots: Tile) -> Int {
-  average = mean(shades, spots)
-  var best = 0, least = F32.infinity()
-  for spot in 0..64 {
-    distance = if has_ink(spots, spot) { shades[spot].squared_distance(average) } else { least }
-    if distance < least { (best, least) = (spot, distance) }
-  }
-
-  best
 }

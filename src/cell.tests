@@ -2,6 +2,7 @@ import random
 import ./picture { gray }
 import ./plain/cell as plain_cell
 import ./samples { source_of }
+import ./tile { has_ink }
 
 fn cell_where(color_at: fn(Int) -> Color) -> Cell {
   cut(source_of(picture.paint(8, 8, (x, y) => color_at(8 * y + x))))[0]

@@ -20,13 +20,13 @@ import ./tile { Pose, Spot, Tile, bit_for, side }
 
 // How much a wrong pixel counts by itself, against 1 for its part in the blurred copy. A lower
 // number gives tiles more dither.
-const sharpness: F32 = 0.12
+pub const sharpness: F32 = 0.12
 
 // How much it matters that a cell keeps its overall tone. This makes it better to move a thin line
 // than to lose it.
-const tone_weight: F32 = 0.025
+pub const tone_weight: F32 = 0.025
 
-const blur_taps: [F32; 5] = [1.0 / 16.0, 4.0 / 16.0, 6.0 / 16.0, 4.0 / 16.0, 1.0 / 16.0]
+pub const blur_taps: [F32; 5] = [1.0 / 16.0, 4.0 / 16.0, 6.0 / 16.0, 4.0 / 16.0, 1.0 / 16.0]
 
 // For each tap and spot, the tap's weight, or 0 where it would reach around into another row.
 const row_taps: [Plane; 5] = array.filled_by(tap => array.filled_by(spot => {
@@ -54,7 +54,7 @@ pub inline fn notice(plane: Plane) -> Plane {
 }
 
 // Written out, so that each tap's shuffle is known when the program is built.
-inline fn each_tap(apply: fn(Int)) {
+pub inline fn each_tap(apply: fn(Int)) {
   apply(0)
   apply(1)
   apply(2)
@@ -93,19 +93,6 @@ pub inline fn largest(plane: Plane) -> F32 {
 // This is one instruction, which `max` isn't, since it has to look for a NaN.
 pub inline fn larger(a: F32, b: F32) -> F32 {
   if a > b { a } else { b }
-}
-
-pub simd fn cost_of_errors(errors: [Shade; 64]) -> F32 {
-  var total = F32(0)
-  for plane in [
-    array.map(errors, e => e.red),
-    array.map(errors, e => e.green),
-    array.map(errors, e => e.blue),
-  ] {
-    total += dot(plane, notice(plane))
-  }
-
-  total
 }
 
 // Returns +1 for each pixel of ink, and -1 for paper.

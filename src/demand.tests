@@ -1,4 +1,4 @@
-import ./picture { black }
+import ./picture
 import ./plain/demand as plain_demand
 import ./samples { demand_for }
 import ./tile { has_ink }
@@ -38,7 +38,8 @@ test "a demand compares tiles as the pixels' errors do" (
 
 test "the cost of errors is the plain version's" (pixels: [Color; 64]) {
   errors = array.map(pixels, color => Shade.of(color))
-  expect is_near(cost_of_errors(errors), plain_cost(pixels, black, black, 0))
+  black = picture.black
+  expect is_near(plain_demand.cost_of_errors(errors), plain_cost(pixels, black, black, 0))
 }
 
 test "a sum of demands costs what its parts do" (a: Tile, b: Tile, pose: Pose, pattern: Tile) {

@@ -1,8 +1,8 @@
 // Chooses a tile, a pose and colors for each cell, and then fits the tiles and cells to each other.
 
 import parallel
-import ./array
 import ./cell { Cell }
+import ./chooser { Chooser }
 import ./demand { Demand }
 import ./lines { Crossing }
 import ./machine { Placement, TileSet }
@@ -83,65 +83,32 @@ fn Layout.settle_exact_cells(edit self, cells: [Cell]) -> List<Size> {
   inexact
 }
 
-fn Layout.improve_placements(edit self, cells: [Cell], movers: [Size], neighbors: Neighbors) {
-  demands = parallel.map(movers, i => {
-    cells[i].demand(
-      cells[i].paper,
-      cells[i].ink,
-      @line_weight,
-      crossing => @neighbor_error(cells, i, crossing, neighbors),
-    )
-  })
+const movers_per_task = 256
 
+fn Layout.improve_placements(edit self, cells: [Cell], movers: [Size], neighbors: Neighbors) {
   catalog = Catalog.of(@tiles, List.filled_by(@tiles.size, position => position))
-  best = parallel.map(demands, wanted => catalog.best(Query.of(wanted)).position)
-  chosen = parallel.filled_by(movers.size, k => {
-    found = cells[movers[k]].place(u8(best[k]), demands[k].best_pose(@tiles[best[k]]))
-    @best_placement(cells, movers[k], found, neighbors)
-  })
+  chosen = parallel
+    .map(movers.chunks(movers_per_task).list(), part => {
+      var chooser = Chooser.new(), errors = List<Shade>(), placements = List<Placement>()
+      for i in part {
+        target = cells[i]
+        errors.clear()
+        target.crossings.each(
+          (_, crossing) => errors.push(@neighbor_error(cells, i, crossing, neighbors))
+        )
+        wanted = target.demand(target.paper, target.ink, @line_weight, number => errors[number])
+        best = catalog.best(Query.of(wanted)).position
+        found = target.place(u8(best), wanted.best_pose(@tiles[best]))
+        chooser.add(target, target.pixels, errors, found, @placements[i])
+        if chooser.is_full() { chooser.choose(@tiles, @line_weight, edit placements) }
+      }
+
+      chooser.choose(@tiles, @line_weight, edit placements)
+      placements
+    })
+    .flatten()
 
   for k, i in movers { @placements[i] = chosen[k] }
-}
-
-// Chooses between a cell's present placement and one that the search found, each as it is or in
-// colors that suit its tile. That may make the cell flat.
-fn Layout.best_placement(
-  self,
-  cells: [Cell],
-  index: Size,
-  found: Placement,
-  neighbors: Neighbors,
-) -> Placement {
-  present = @placements[index]
-  target = cells[index]
-  options = [found, target.recolor(found, @tiles), present, target.recolor(present, @tiles)]
-  var best = found, least = F32.infinity()
-  for i, option in options {
-    if options[..i].has(option) { continue }
-    cost = @cost_of(cells, index, option, neighbors)
-    if cost < least { (best, least) = (option, cost) }
-  }
-
-  best
-}
-
-fn Layout.cost_of(
-  self,
-  cells: [Cell],
-  index: Size,
-  option: Placement,
-  neighbors: Neighbors,
-) -> F32 {
-  errors: [Shade; 64] = array.filled_by(spot => cells[index].error_at(option, @tiles, spot))
-  var breaks = F32(0)
-  for spot in tile.edge_spots { breaks += lines.stub_share * errors[spot].dot(errors[spot]) }
-  cells[index].crossings.each((_, crossing) => {
-    breaks += errors[crossing.spot].squared_distance(
-      @neighbor_error(cells, index, crossing, neighbors)
-    )
-  })
-
-  cells[index].prominence() * (demand.cost_of_errors(errors) + @line_weight * breaks)
 }
 
 // The sums are split the same way on any number of cores, so that they round the same way.

@@ -1,9 +1,13 @@
 import ./picture { Color, black, gray }
-import ./samples { random_patterns, source_of, strip_of }
+import ./plain/cell as plain_cell
+import ./plain/layout as plain_layout
+import ./samples { random_patterns, sketchy_source, source_of, strip_of }
 
 fn Layout.total_cost(self, cells: [Cell]) -> F32 {
+  plain_cells = cells.map(one => plain_cell.Cell.of(one.pixels))
+  plain = plain_layout.Layout { tiles: @tiles, placements: @placements, line_weight: @line_weight }
   var total = F32(0)
-  for i, placed in @placements { total += @cost_of(cells, i, placed, :as_painted) }
+  for i, placed in @placements { total += plain.cost_of(plain_cells, i, placed, :as_painted) }
   total
 }
 
@@ -84,4 +88,20 @@ test "a line moves to meet a neighbor that has had to move" {
   expect layout.placements[1].tile == 2
   layout.improve_placements(cells, [1], :as_placed)
   expect layout.placements[1].pattern(layout.tiles) == rising
+}
+
+test "it ends with the plain version's tiles and placements" (
+  colors: [Color; 4],
+  seed: u16,
+  line_weight: u8,
+) {
+  set_time_limit(120s)
+  art = sketchy_source(colors, seed)
+  (cells, plain_cells) = (cell.cut(art), plain_cell.cut(art))
+  tiles: TileSet = [cells[0].pattern, cells[5].pattern ^ 1, 0xFFFF_FFFF, Tile(seed % 2)]
+  var layout = Layout.of(cells, tiles, F32(line_weight) / 200.0)
+  var plain = plain_layout.Layout.of(plain_cells, tiles, layout.line_weight)
+  layout.refine(cells, pinned: 1)
+  plain.refine(plain_cells, pinned: 1)
+  expect layout.tiles == plain.tiles and layout.placements == plain.placements
 }

@@ -47,3 +47,22 @@ pub fn demand_for(pattern: Tile) -> Demand {
 pub fn plain_demand_of(wanted: Demand) -> plain_demand.Demand {
   plain_demand.Demand { weight: wanted.weight, pull: wanted.pull }
 }
+
+// Returns four cells by three, which repeat a few motifs: lines that run on into the next cell,
+// dithers, flat ground and noise. A few cells also have a stray pixel.
+pub fn sketchy_source(colors: [Color; 4], seed: Int) -> Source {
+  var rng = random.new(seed)
+  lines: [Tile; 4] = [0xFF << 24, 0x0F_F000_0000, 0x1010_1010_1010_1010, 0x8040_2010_0804_0201]
+  all = lines.list() + [0xAA55_AA55_AA55_AA55, 0, rng.next()]
+  motifs = List.filled_by(4, _ => all[rng.below(all.size)])
+  stamps = List.filled_by(12, _ => {
+    Stamp { pattern: motifs[rng.below(4)], paper: colors[0], ink: colors[1 + rng.below(4) / 3] }
+  })
+
+  var art = picture_of(stamps, 4)
+  for _ in 0..rng.below(12) {
+    art.pixels[rng.below(art.pixels.size)] = colors[rng.below(4)]
+  }
+
+  source_of(art)
+}
