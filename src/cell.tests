@@ -1,8 +1,15 @@
 import random
+import ./array
 import ./picture { gray }
 import ./plain/cell as plain_cell
-import ./samples { source_of }
+import ./samples { album_of, source_of }
+import ./source { Source }
 import ./tile { has_ink }
+
+fn cut(art: Source) -> List<Cell> {
+  all = album_of([art])
+  all.kind_of.map(kind => all.kinds[kind].cell)
+}
 
 fn cell_where(color_at: fn(Int) -> Color) -> Cell {
   cut(source_of(picture.paint(8, 8, (x, y) => color_at(8 * y + x))))[0]
@@ -13,10 +20,11 @@ fn Cell.as_drawn(self, spot: Int) -> Color {
 }
 
 test "a cell of one or two colors is kept exactly" (pattern: Tile, first: Color, second: Color) {
-  cell = cell_where(spot => if has_ink(pattern, spot) { first } else { second })
+  pixels: [Color; 64] = array.filled_by(spot => if has_ink(pattern, spot) { first } else { second })
+  cell = cell_where(spot => pixels[spot])
   expect not cell.has_extra_colors
   expect cell.is_flat() == (first == second or pattern == 0 or ~pattern == 0)
-  for spot in 0..64 { expect cell.as_drawn(spot) == cell.pixels[spot] }
+  for spot in 0..64 { expect cell.as_drawn(spot) == pixels[spot] }
 }
 
 test "a cell of more colors gets two of its own" (pixels: [Color; 64]) {

@@ -5,7 +5,7 @@ import ./appraisal { Appraiser, Neighbors }
 import ./array
 import ./cell { Cell }
 import ./machine { Placement }
-import ./picture { Color, black }
+import ./picture { Pixels, Color, black }
 import ./shade { Shade }
 import ./stack { Drawings, Stack, lanes }
 import ./tile { Flip, Tile }
@@ -16,7 +16,7 @@ const blank = Placement { tile: 0, flip: Flip {}, paper: black, ink: black }
 
 pub type Chooser {
   pub readonly count: Int where 0 <= it <= lanes = 0,
-  pixels: [[Color; 64]; lanes] = [[black; 64]; lanes],
+  pixels: [Pixels; lanes] = [[black; 64]; lanes],
   prominences: [F32; lanes] = [0.0; lanes],
   found: Placements = [blank; lanes],
   present: Placements = [blank; lanes],
@@ -34,7 +34,7 @@ pub fn Chooser.is_full(self) -> Bool { @count == lanes }
 pub fn Chooser.add(
   edit self,
   target: Cell,
-  pixels: [Color; 64],
+  pixels: Pixels,
   neighbor_errors: [Shade],
   found: Placement,
   present: Placement,

@@ -11,11 +11,10 @@ pub data Damage { map: Picture, changed_cells: Size, changed_pixels: Size, broke
 
 const broken_color = Color { red: 0, green: 255, blue: 255 }
 
-pub fn assess(art: Source, preview: Picture) -> Damage {
+pub fn assess(art: Source, crossings: [Crossings], preview: Picture) -> Damage {
   require preview.width == art.picture.width, preview.height == art.picture.height
 
   var damage = Damage { map: preview, changed_cells: 0, changed_pixels: 0, broken_pixels: 0 }
-  crossings = lines.crossings_in(art.picture)
   for index, is_protected in art.is_protected {
     broken = broken_spots(art, preview, index, crossings[index])
     var changed = 0

@@ -1,6 +1,10 @@
 import ./picture { black, gray, white }
 import ./samples { source_of, strip_of }
 
+fn assess_all(art: Source, preview: Picture) -> Damage {
+  assess(art, lines.crossings_in(art.picture), preview)
+}
+
 fn is_marked(color: Color) -> Bool { color.red != color.blue }
 
 test "the map marks every changed pixel, and no other" (
@@ -12,7 +16,7 @@ test "the map marks every changed pixel, and no other" (
   var preview = copy art
   for (pixel, color) in changes { preview.pixels[pixel] = color }
 
-  damage = assess(Source { picture: art, is_protected: copy is_protected[..] }, preview)
+  damage = assess_all(Source { picture: art, is_protected: copy is_protected[..] }, preview)
   for pixel, color in damage.map.pixels {
     expect is_marked(color) == (preview.pixels[pixel] != art.pixels[pixel])
   }
@@ -29,9 +33,9 @@ test "the slightest change shows, and a larger one is brighter" {
 test "a line is broken if one half moves, but not if both do" {
   (line, lower): (tile.Tile, tile.Tile) = (0xFF << 32, 0xFF << 24)
   art = source_of(strip_of([line, line]), [0])
-  damage = assess(art, strip_of([line, lower]))
+  damage = assess_all(art, strip_of([line, lower]))
   expect damage.changed_cells == 1 and damage.changed_pixels == 16 and damage.broken_pixels == 2
   expect damage.map.at(8, 3) == broken_color and damage.map.at(8, 4) == broken_color
   expect damage.map.at(0, 0) == Color { red: 0, green: 70, blue: 0 }
-  expect assess(art, strip_of([lower, lower])).broken_pixels == 0
+  expect assess_all(art, strip_of([lower, lower])).broken_pixels == 0
 }

@@ -14,7 +14,7 @@
 import masks
 import cpu/simd512
 import ./array
-import ./picture { Color }
+import ./picture { Pixels, Color }
 import ./shade { Plane, Shade, Shades }
 import ./tile { Pose, Spot, Tile, bit_for, side }
 
@@ -121,7 +121,7 @@ const is_on_edge: Plane = array.filled_by(spot => F32(Int(tile.edge_spots.has(sp
 // The demand of these pixels, when they're to be drawn in `paper` and `ink`. It insists on each
 // pixel of the edge with `edge_strength`.
 pub simd fn Demand.of(
-  pixels: [Color; 64],
+  pixels: Pixels,
   paper: Shade,
   ink: Shade,
   edge_strength: F32 = 0.0,

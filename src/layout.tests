@@ -1,17 +1,17 @@
 import ./picture { Color, black, gray }
 import ./plain/cell as plain_cell
 import ./plain/layout as plain_layout
-import ./samples { random_patterns, sketchy_source, source_of, strip_of }
+import ./samples { album_of, random_patterns, sketchy_source, source_of, strip_of }
 
-fn Layout.total_cost(self, cells: [Cell]) -> F32 {
-  plain_cells = cells.map(one => plain_cell.Cell.of(one.pixels))
+fn Layout.total_cost(self, cells: Album) -> F32 {
+  plain_cells = cells.kind_of.map(kind => plain_cell.Cell.of(cells.pixels_of(kind)))
   plain = plain_layout.Layout { tiles: @tiles, placements: @placements, line_weight: @line_weight }
   var total = F32(0)
   for i, placed in @placements { total += plain.cost_of(plain_cells, i, placed, :as_painted) }
   total
 }
 
-fn cells_of(patterns: [Tile]) -> List<Cell> { cell.cut(source_of(strip_of(patterns))) }
+fn cells_of(patterns: [Tile]) -> Album { album_of([source_of(strip_of(patterns))]) }
 
 test "a tile that isn't pinned is fitted to its cells" {
   [wanted] = random_patterns(1) else panic("there's one")
@@ -31,7 +31,7 @@ test "a speck is dropped rather than drawn with a tile that's nothing like it" {
 }
 
 test "a ramp gets the colors that suit its tile" {
-  cells = cell.cut(source_of(picture.paint(8, 8, (_, y) => gray(u8(30 * y)))))
+  cells = album_of([source_of(picture.paint(8, 8, (_, y) => gray(u8(30 * y))))])
   var layout = Layout.of(cells, [0xFFFF_FF00_0000_0000], 0.0)
   layout.refine(cells, pinned: 1)
 
@@ -46,8 +46,7 @@ test "each turn lowers the cost or leaves it, and invents no color" (
   tiles: [Tile; 2],
   minds_lines: Bool,
 ) {
-  var cells = pixels.map(one => Cell.of(one))
-  cell.choose_colors(edit cells)
+  cells = album_of(pixels.map(one => source_of(picture.from_cells(1, 1, _ => one))))
   var layout = Layout.of(cells, copy tiles[..], F32(Int(minds_lines)))
   var cost = layout.total_cost(cells)
   for turn in 0..4 {
@@ -62,7 +61,7 @@ test "each turn lowers the cost or leaves it, and invents no color" (
   }
 
   for i, placed in layout.placements {
-    expect cells[i].pixels.has(placed.paper) and cells[i].pixels.has(placed.ink)
+    expect pixels[i].has(placed.paper) and pixels[i].has(placed.ink)
   }
 }
 
@@ -83,7 +82,7 @@ test "a line moves to meet a neighbor that has had to move" {
   rising: Tile = 0x0000_001F_E000_0000
   cells = cells_of([line, line])
   var layout = Layout.of(cells, [lower, rising, line ^ tile.bit_for(27)], 2.0)
-  layout.placements[0] = cells[0].place(0, Pose {})
+  layout.placements[0] = cells.cell(0).place(0, Pose {})
   layout.improve_placements(cells, [1], :as_painted)
   expect layout.placements[1].tile == 2
   layout.improve_placements(cells, [1], :as_placed)
@@ -97,8 +96,8 @@ test "it ends with the plain version's tiles and placements" (
 ) {
   set_time_limit(120s)
   art = sketchy_source(colors, seed)
-  (cells, plain_cells) = (cell.cut(art), plain_cell.cut(art))
-  tiles: TileSet = [cells[0].pattern, cells[5].pattern ^ 1, 0xFFFF_FFFF, Tile(seed % 2)]
+  (cells, plain_cells) = (album_of([art]), plain_cell.cut(art))
+  tiles: TileSet = [cells.cell(0).pattern, cells.cell(5).pattern ^ 1, 0xFFFF_FFFF, Tile(seed % 2)]
   var layout = Layout.of(cells, tiles, F32(line_weight) / 200.0)
   var plain = plain_layout.Layout.of(plain_cells, tiles, layout.line_weight)
   layout.refine(cells, pinned: 1)

@@ -1,7 +1,8 @@
 // The imaginary machine: what it stores, and how it draws a screen from that.
 
-import ./picture { Color, Picture }
-import ./tile { Flip, Spot, Tile, side }
+import cpu/simd512
+import ./picture { Pixels, Color, Picture }
+import ./tile { Flip, Spot, Tile }
 
 pub const max_tiles = 256
 
@@ -26,6 +27,12 @@ pub fn Placement.color_at(self, tiles: [Tile], spot: Spot) -> Color {
   if tile.has_ink(tiles[@tile], @flip.source_of(spot)) { @ink } else { @paper }
 }
 
+pub inline fn Placement.pixels(self, tiles: [Tile]) -> Pixels {
+  require @tile < tiles.size
+
+  picture.stamp(@pattern(tiles), @paper, @ink)
+}
+
 // A number of cells across or down. The limit is that of a picture.
 pub type CellCount = Int where 1 <= it < 1 << 28
 
@@ -33,10 +40,9 @@ pub type CellCount = Int where 1 <= it < 1 << 28
 pub data Screen { columns: CellCount, rows: CellCount, cells: List<Placement> }
   where cells.size == columns * rows
 
-pub fn Screen.draw(self, tiles: [Tile]) -> Picture {
+pub simd fn Screen.draw(self, tiles: [Tile]) -> Picture {
   require every cell in @cells { cell.tile < tiles.size }
 
-  picture.paint(@columns * side, @rows * side, (x, y) => {
-    @cells[y / side * @columns + x / side].color_at(tiles, tile.spot_at(x, y))
-  })
+  simd512.enable()
+  picture.from_cells(@columns, @rows, index => @cells[index].pixels(tiles))
 }

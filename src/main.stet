@@ -5,6 +5,7 @@ import cores
 import file_changes
 import io
 import system
+import ./album { Album, Binder, Cutting }
 import ./formats
 import ./machine { TileCount, max_tiles }
 import ./outputs { Outputs }
@@ -96,24 +97,50 @@ fn Input.file(self) -> cli.File {
   }
 }
 
-fn read_sources(inputs: [Input]) -> List<Source> {
-  var sources = List<Source>()
+// A picture and the masks that follow it.
+data Request { picture: cli.File, masks: List<cli.File> }
+
+fn requests_of(inputs: [Input]) -> List<Request> {
+  var requests = List<Request>()
   for input in inputs {
-    {
-      match input {
-        :picture(file) => sources.push(Source.of(read_image(file)))
-        :protect(file) => {
-          edit latest =
-            sources.last() else fail bad_file(file, "a mask has to come after its picture")
-          latest.protect(read_image(file))
-        }
+    match input {
+      :picture(file) => requests.push(Request { picture: file, masks: [] })
+      :protect(file) => {
+        edit latest =
+          requests.last() else fail bad_file(file, "a mask has to come after its picture")
+        latest.masks.push(file)
       }
-    } catch source.Problem(problem) {
-      fail bad_file(input.file(), problem.message())
     }
   }
 
-  sources
+  requests
+}
+
+fn read_source(request: Request) -> Source {
+  var art = Source.of(read_image(request.picture)) catch source.Problem(problem) {
+    fail bad_file(request.picture, problem.message())
+  }
+
+  for mask in request.masks {
+    art.protect(read_image(mask)) catch source.Problem(problem) {
+      fail bad_file(mask, problem.message())
+    }
+  }
+
+  art
+}
+
+// Each core reads and cuts up a picture at a time, so few are ever in memory whole.
+fn read_album(inputs: [Input]) -> Album {
+  cores
+    .fold(
+      requests_of(inputs),
+      :in_order,
+      Binder.new(),
+      request => Cutting.of(read_source(request)),
+      (edit binder, take cutting) => binder.add(cutting),
+    )
+    .finish()
 }
 
 // Returns the name that each picture's outputs start with. Case doesn't tell two names apart,
@@ -181,9 +208,9 @@ fn explain(refusal: Refusal, pictures: [cli.File], budget: TileCount) -> Text {
 fn pack(options: Pack) {
   pictures = options.inputs.filter(input => input is :picture(_)).map(input => input.file())
   names = output_names(pictures)
-  sources = read_sources(options.inputs)
+  cells = read_album(options.inputs)
   settings = Settings { budget: options.tiles, line_weight: options.line_weight }
-  squeezed = squeeze.squeeze(sources, settings) catch refusal {
+  squeezed = squeeze.squeeze(cells, settings) catch refusal {
     fail Failure { outcome: :refused, message: explain(refusal, pictures, options.tiles) }
   }
 
@@ -193,7 +220,7 @@ fn pack(options: Pack) {
   {
     io.write_stdout(save_outputs(folder, 1 + names.size, i => {
       if i == 0 { return Outputs.of_tiles(squeezed) }
-      Outputs.of_screen(names[i - 1], sources[i - 1], squeezed.screens[i - 1], squeezed.tiles)
+      Outputs.of_screen(names[i - 1], cells, squeezed, i - 1)
     }))
   } catch e {
     fail file_failure(:not_written, e)

@@ -1,12 +1,12 @@
 // Brings the number of tiles down to the budget, by giving up those that are missed least.
 
 import parallel
+import ./album { Album, DemandCache }
 import ./cell { Cell }
 import ./demand { Demand }
 import ./machine { TileCount }
 import ./rivals { Fate, Rivals }
 import ./search
-import ./shade { Shade }
 import ./tile { Pose, Tile, canonical }
 
 // Tiles, and for each the combined demand of the cells that use it. Protected cells need the first
@@ -15,30 +15,33 @@ pub type Groups { pub readonly tiles: List<Tile>, pub readonly pinned: Size, dem
 
 // Gives each pattern a tile, which it shares only with its own poses. Lines are expected to
 // stay where they are in the neighboring cells.
-pub fn Groups.of(cells: [Cell], line_weight: F32) -> Groups {
-  var positions = Map<Tile, Size>()
-  for member in cells {
-    if member.is_protected { add_pattern(edit positions, member) }
+pub fn Groups.of(cells: Album, line_weight: F32) -> Groups {
+  var positions = Map<Tile, u32>()
+  for kind in cells.kinds {
+    if kind.cell.is_protected { _ = join(edit positions, kind.cell) }
   }
 
   pinned = positions.size
-  for member in cells { add_pattern(edit positions, member) }
-
-  var demands = List.filled(positions.size, Demand {})
-  for member in cells {
-    if member.is_flat() { continue }
-    pattern = canonical(member.pattern)
-    position = positions.get(pattern) else panic("every pattern was added")
-    pose = tile.find_pose(pattern, member.pattern) else panic("a canonical tile has a pose")
-    demands[position].add(member.demand(member.paper, member.ink, line_weight, _ => Shade {}), pose)
+  members = cells.kinds.map(kind => join(edit positions, kind.cell))
+  var demands = List.filled(positions.size, Demand {}), cache = DemandCache.new(cells, line_weight)
+  for kind in cells.kind_of {
+    member = members[kind] else continue
+    one = cells.kinds[kind].cell
+    demands[member.position].add(cache.get(cells, kind, one.paper, one.ink), member.pose)
   }
 
   Groups { tiles: positions.keys(), pinned, demands }
 }
 
-fn add_pattern(edit positions: Map<Tile, Size>, member: Cell) {
-  if not member.is_flat() {
-    _ = positions.get_or_insert(canonical(member.pattern), positions.size)
+// A cell's group, and the pose in which it shows the group's tile.
+data Member { position: u32, pose: Pose }
+
+fn join(edit positions: Map<Tile, u32>, one: Cell) -> Member? {
+  if one.is_flat() { return none }
+  pattern = canonical(one.pattern)
+  Member {
+    position: positions.get_or_insert(pattern, u32(positions.size)),
+    pose: tile.find_pose(pattern, one.pattern) else panic("a canonical tile has a pose"),
   }
 }
 

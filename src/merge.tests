@@ -1,9 +1,11 @@
 import ./picture { gray }
 import ./plain/merge as plain_merge
-import ./samples { Stamp, picture_of, plain_demand_of, random_patterns, source_of, strip_of }
+import ./samples {
+  Stamp, album_of, picture_of, plain_demand_of, random_patterns, source_of, strip_of,
+}
 
 fn survivors(art: picture.Picture, budget: TileCount) -> Set<Tile> {
-  var groups = Groups.of(cell.cut(source_of(art)), line_weight: 0.0)
+  var groups = Groups.of(album_of([source_of(art)]), line_weight: 0.0)
   groups.shrink(budget)
   Set.of(groups.tiles.map(pattern => canonical(pattern)))
 }
@@ -31,7 +33,7 @@ test "a shared tile becomes what its cells have in common" {
 type SmallBudget = Int where 1 <= it <= 8
 
 test "it stops at the budget, and not below" (patterns: List<Tile>, budget: SmallBudget) {
-  var groups = Groups.of(cell.cut(source_of(strip_of(patterns + [1]))), line_weight: 1.0)
+  var groups = Groups.of(album_of([source_of(strip_of(patterns + [1]))]), line_weight: 1.0)
   before = groups.tiles.size
   groups.shrink(budget)
   expect groups.tiles.size == min(before, budget)
@@ -44,7 +46,7 @@ test "it keeps the plain version's tiles, in the same order" (
   budget: SmallBudget,
 ) {
   patterns = cells.map(((choice, spot)) => (shapes.get(choice % 5) else 0) ^ tile.bit_for(spot))
-  var groups = Groups.of(cell.cut(source_of(strip_of(patterns), [3])), line_weight: 0.2)
+  var groups = Groups.of(album_of([source_of(strip_of(patterns), [3])]), line_weight: 0.2)
   var plain = plain_merge.Groups {
     tiles: groups.tiles,
     pinned: groups.pinned,

@@ -1,9 +1,10 @@
 // The files that a job writes.
 
 import printf
+import ./album { Album }
 import ./damage
 import ./formats
-import ./machine { Screen, TileSet }
+import ./machine { TileSet }
 import ./picture { Color, Picture }
 import ./png
 import ./source { Source }
@@ -38,11 +39,12 @@ pub fn Outputs.of_tiles(squeezed: Squeezed) -> Outputs {
   }
 }
 
-pub fn Outputs.of_screen(name: Str, art: Source, screen: Screen, tiles: TileSet) -> Outputs {
+pub fn Outputs.of_screen(name: Str, cells: Album, squeezed: Squeezed, number: Size) -> Outputs {
+  art = cells.source(cells.pages[number])
   [map_name, preview_name, damage_name] = screen_files(name)
-  map_file = formats.encode_map(screen, tiles)
-  preview = draw_files(formats.encode_tiles(tiles), map_file)
-  found = damage.assess(art, preview)
+  map_file = formats.encode_map(squeezed.screens[number], squeezed.tiles)
+  preview = draw_files(formats.encode_tiles(squeezed.tiles), map_file)
+  found = damage.assess(art, cells.crossings(cells.pages[number]), preview)
   Outputs {
     files: [
       File { name: map_name, contents: map_file },

@@ -1,5 +1,7 @@
 // Pictures in memory.
 
+import ./tile { Tile }
+
 pub data Color { red: u8, green: u8, blue: u8 }
 
 pub const black = Color { red: 0, green: 0, blue: 0 }
@@ -13,6 +15,9 @@ pub inline fn Color.packed(self) -> u32 { u32(@red) | (u32(@green) << 8) | (u32(
 pub inline fn Color.of_packed(word: u32) -> Color {
   Color { red: u8.wrap(word), green: u8.wrap(word >> 8), blue: u8.wrap(word >> 16) }
 }
+
+// The colors of a cell, by spot.
+pub type Pixels = [Color; 64]
 
 // A width or a height in pixels. The limit is PNG's.
 pub type Length = Int where 1 <= it < 1 << 31
@@ -28,11 +33,44 @@ pub fn Picture.at(self, x: Int, y: Int) -> Color {
 }
 
 // Returns the pixels of the cell whose top left one is at `left` and `top`.
-pub inline fn Picture.cell_at(self, left: Size, top: Size) -> [Color; 64] {
+pub inline fn Picture.cell_at(self, left: Size, top: Size) -> Pixels {
   var pixels = [black; 64]
   for y in 0..8 {
     start = (top + y) * @width + left
     pixels[8 * y..8 * y + 8].copy_from(@pixels[start..start + 8])
+  }
+
+  pixels
+}
+
+// `cell_at` is given each cell's number, in rows from the top left.
+pub inline fn from_cells(columns: Size, rows: Size, cell_at: fn(Size) -> Pixels) -> Picture {
+  (width, height) = (8 * columns, 8 * rows)
+  var pixels = List.filled(width * height, black)
+  for row in 0..rows {
+    for column in 0..columns {
+      cell = cell_at(row * columns + column)
+      for y in 0..8 {
+        start = (8 * row + y) * width + 8 * column
+        pixels[start..start + 8].copy_from(cell[8 * y..8 * y + 8])
+      }
+    }
+  }
+
+  Picture { width, height, pixels }
+}
+
+// Returns the pixels of a cell that shows a pattern.
+pub inline fn stamp(pattern: Tile, paper: Color, ink: Color) -> Pixels {
+  bits = pattern.reverse_bits()
+  var pixels = [black; 64]
+  for spot in 0..64 {
+    is_ink = ((bits >> spot) & 1) == 1
+    pixels[spot] = Color {
+      red: if is_ink { ink.red } else { paper.red },
+      green: if is_ink { ink.green } else { paper.green },
+      blue: if is_ink { ink.blue } else { paper.blue },
+    }
   }
 
   pixels

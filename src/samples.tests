@@ -1,5 +1,6 @@
 // Pictures for the tests.
 import random
+import ./album { Album, Binder, Cutting }
 import ./array
 import ./demand { Demand }
 import ./plain/demand as plain_demand
@@ -36,6 +37,12 @@ pub fn opaque(art: Picture) -> png.Image {
 // `protected` has the numbers of the cells to protect.
 pub fn source_of(art: Picture, protected: [Int] = []) -> Source {
   Source { picture: art, is_protected: List.filled_by(art.pixels.size / 64, i => protected.has(i)) }
+}
+
+pub fn album_of(sources: [Source]) -> Album {
+  var binder = Binder.new()
+  for art in sources { binder.add(Cutting.of(art)) }
+  binder.finish()
 }
 
 // The demand of a pattern in white on black.

@@ -1,6 +1,6 @@
 // Colors as points in a space where distance is roughly how different they look.
 
-import ./picture { Color }
+import ./picture { Pixels, Color }
 
 pub data Shade { red: F32 = 0.0, green: F32 = 0.0, blue: F32 = 0.0 }
 
@@ -53,7 +53,7 @@ pub type Plane = [F32; 64]
 // A cell's shades, with each channel by itself, as vector code needs them.
 pub data Shades { red: Plane, green: Plane, blue: Plane }
 
-pub inline fn Shades.of(pixels: [Color; 64]) -> Shades {
+pub inline fn Shades.of(pixels: Pixels) -> Shades {
   var red = [F32(0); 64], green = [F32(0); 64], blue = [F32(0); 64]
   for k in 0..64 {
     one = Shade.of(pixels[k])

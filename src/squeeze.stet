@@ -1,10 +1,9 @@
 // Turns pictures into one tile set, and a screen for each.
 
-import ./cell { Cell }
+import ./album { Album }
 import ./layout { Layout }
-import ./machine { Placement, Screen, TileCount, TileSet, max_tiles }
+import ./machine { Screen, TileCount, TileSet, max_tiles }
 import ./merge { Groups }
-import ./source { Source }
 
 // How much a broken line matters, as a percentage of the usual amount.
 pub type LineWeight = Int where 0 <= it <= 1000
@@ -23,11 +22,11 @@ pub data Location { source: Size, x: Int, y: Int }
 // Why no tile set could keep the protected cells.
 pub type Refusal = extra_colors(cells: List<Location>) | too_many_patterns(needed: Size)
 
-pub fn squeeze(sources: [Source], settings: Settings) -> Squeezed {
+pub fn squeeze(cells: Album, settings: Settings) -> Squeezed {
   claim if succeeds { result.tiles.size <= settings.budget }
-  claim if succeeds { keeps_protected_cells(sources, result) }
+  claim if succeeds { keeps_protected_cells(cells, result) }
 
-  cells = cut_all(sources)
+  refuse_extra_colors(cells)
   line_weight = usual_line_weight * F32(settings.line_weight) / 100.0
   var groups = Groups.of(cells, line_weight)
   if groups.pinned > settings.budget { fail Refusal.too_many_patterns(groups.pinned) }
@@ -39,54 +38,42 @@ pub fn squeeze(sources: [Source], settings: Settings) -> Squeezed {
     Layout.of(cells, if groups.tiles.is_empty() { [0] } else { groups.tiles }, line_weight)
   if patterns > settings.budget { layout.refine(cells, groups.pinned) }
 
-  screens = split_into_screens(layout.placements, sources)
+  screens = cells.pages.map(page => Screen {
+    columns: page.columns,
+    rows: page.rows,
+    cells: copy layout.placements[page.start..page.end()],
+  })
+
   squeezed = Squeezed { tiles: layout.tiles, screens, patterns }
-  if not keeps_protected_cells(sources, squeezed) { panic("a protected cell was changed") }
+  if not keeps_protected_cells(cells, squeezed) { panic("a protected cell was changed") }
   squeezed
 }
 
-fn cut_all(sources: [Source]) -> List<Cell> {
-  var cells = List<Cell>(), impossible = List<Location>()
-  for number, art in sources {
-    for i, member in cell.cut(art) {
-      if member.is_protected and member.has_extra_colors {
-        (x, y) = art.corner_of(i)
+fn refuse_extra_colors(cells: Album) {
+  if not cells.kinds.any(kind => kind.cell.is_protected and kind.cell.has_extra_colors) { return }
+  var impossible = List<Location>()
+  for number, page in cells.pages {
+    for index in page.start..page.end() {
+      if cells.cell(index).is_protected and cells.cell(index).has_extra_colors {
+        (x, y) = page.corner_of(index)
         impossible.push(Location { source: number, x, y })
       }
-
-      cells.push(member)
     }
   }
 
-  if not impossible.is_empty() { fail Refusal.extra_colors(impossible) }
-  cells
+  fail Refusal.extra_colors(impossible)
 }
 
 // This looks only at the artist's pixels and at what the machine draws.
-fn keeps_protected_cells(sources: [Source], squeezed: Squeezed) -> Bool {
-  for number, art in sources {
-    if not art.is_protected.has(true) { continue }
-    drawn = squeezed.screens[number].draw(squeezed.tiles)
-    for pixel, color in art.picture.pixels {
-      if drawn.pixels[pixel] != color and art.is_protected[art.cell_of(pixel)] { return false }
+fn keeps_protected_cells(cells: Album, squeezed: Squeezed) -> Bool {
+  for number, page in cells.pages {
+    for i, kind in cells.kind_of[page.start..page.end()] {
+      if cells.kinds[kind].cell.is_protected
+          and squeezed.screens[number].cells[i].pixels(squeezed.tiles) != cells.pixels_of(kind) {
+        return false
+      }
     }
   }
 
   true
-}
-
-fn split_into_screens(placements: [Placement], sources: [Source]) -> List<Screen> {
-  var screens = List<Screen>(), start = 0
-  for source in sources {
-    end = start + source.columns() * source.rows()
-    screens.push(Screen {
-      columns: source.columns(),
-      rows: source.rows(),
-      cells: copy placements[start..end],
-    })
-
-    start = end
-  }
-
-  screens
 }

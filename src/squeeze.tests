@@ -1,10 +1,11 @@
 import ./picture { Color, Picture, gray }
-import ./samples { Stamp, picture_of, random_patterns, source_of, strip_of }
+import ./source { Source }
+import ./samples { Stamp, album_of, picture_of, random_patterns, source_of, strip_of }
 import ./tile
 
 fn Squeezed.previews(self) -> List<Picture> { @screens.map(screen => screen.draw(@tiles)) }
 
-fn sources_of(pictures: [Picture]) -> List<Source> { pictures.map(art => source_of(art)) }
+fn unprotected(pictures: [Picture]) -> Album { album_of(pictures.map(art => source_of(art))) }
 
 // A cell that uses one of a few tiles, in any pose and any colors.
 data Use { choice: u8, pose: tile.Pose, paper: Color, ink: Color }
@@ -20,30 +21,33 @@ test "pictures that fit come through unchanged" (
 ) {
   tiles = all[..1 + count % 4]
   pictures = screens.map(six => picture_of(six.map(use => use.stamp(tiles)), 3))
-  expect squeeze(sources_of(pictures), Settings { budget: tiles.size }).previews() == pictures
+  expect squeeze(unprotected(pictures), Settings { budget: tiles.size }).previews() == pictures
 }
 
 test "256 patterns in every pose fit, along with flat cells" {
   patterns = random_patterns(256).flat_map(pattern => tile.poses.map(pose => pose.apply(pattern)))
   pictures = [strip_of(patterns), strip_of([0, u64.max_value()])]
-  squeezed = squeeze(sources_of(pictures), Settings {})
+  squeezed = squeeze(unprotected(pictures), Settings {})
   expect squeezed.tiles.size == 256 and squeezed.patterns == 256
   expect squeezed.previews() == pictures
 }
 
 test "a picture of flat cells gets one blank tile" {
   flat = picture.paint(16, 8, (x, _) => gray(u8(x / 8)))
-  squeezed = squeeze(sources_of([flat]), Settings { budget: 1 })
+  squeezed = squeeze(unprotected([flat]), Settings { budget: 1 })
   expect squeezed.tiles == [0] and squeezed.previews() == [flat]
 }
 
 test "one pattern too many changes only the two cells that then share a tile" {
   art = strip_of(random_patterns(257))
-  squeezed = squeeze(sources_of([art]), Settings {})
+  squeezed = squeeze(unprotected([art]), Settings {})
   expect squeezed.tiles.size == 256 and squeezed.patterns == 257
-  drawn = cell.cut(source_of(squeezed.previews()[0]))
+  drawn = squeezed.previews()[0]
   var changed = 0
-  for i, original in cell.cut(source_of(art)) { changed += Int(original.pixels != drawn[i].pixels) }
+  for left in 0..art.width by 8 {
+    changed += Int(art.cell_at(left, 0) != drawn.cell_at(left, 0))
+  }
+
   expect changed == 2
 }
 
@@ -91,11 +95,11 @@ test "protected cells are exact, and a job is only refused if they can't be" (
   }
 
   if has_extra_colors {
-    expect squeeze(sources, Settings { budget }) fails :extra_colors(_)
+    expect squeeze(album_of(sources), Settings { budget }) fails :extra_colors(_)
   } else if shapes.size > budget {
-    expect squeeze(sources, Settings { budget }) fails :too_many_patterns(_)
+    expect squeeze(album_of(sources), Settings { budget }) fails :too_many_patterns(_)
   } else {
-    squeezed = squeeze(sources, Settings { budget })
+    squeezed = squeeze(album_of(sources), Settings { budget })
     expect squeezed.tiles.size <= budget
     for number, preview in squeezed.previews() {
       for i, is_protected in sources[number].is_protected {
@@ -109,16 +113,16 @@ test "protected cells are exact, and a job is only refused if they can't be" (
 
 test "protected cells may use the whole budget, but no more" {
   art = strip_of(random_patterns(300))
-  squeezed = squeeze([source_of(art, List.filled_by(256, i => 44 + i))], Settings {})
+  squeezed = squeeze(album_of([source_of(art, List.filled_by(256, i => 44 + i))]), Settings {})
   expect squeezed.previews()[0].pixels.last_items(256 * 8) == art.pixels.last_items(256 * 8)
   expect squeeze(
-    [source_of(art, List.filled_by(257, i => i))],
+    album_of([source_of(art, List.filled_by(257, i => i))]),
     Settings {},
   ) fails :too_many_patterns(257)
 }
 
 test "the last check notices one wrong pixel, if it's protected" {
-  squeezed = squeeze([source_of(strip_of([5, 6]))], Settings {})
-  expect keeps_protected_cells([source_of(strip_of([5, 7]), [0])], squeezed)
-  expect not keeps_protected_cells([source_of(strip_of([5, 7]), [1])], squeezed)
+  squeezed = squeeze(album_of([source_of(strip_of([5, 6]))]), Settings {})
+  expect keeps_protected_cells(album_of([source_of(strip_of([5, 7]), [0])]), squeezed)
+  expect not keeps_protected_cells(album_of([source_of(strip_of([5, 7]), [1])]), squeezed)
 }

@@ -3,7 +3,7 @@
 // Each lane adds its pixels up in their order, so a cell's colors don't depend on the others'.
 
 import cpu/simd512
-import ./picture { Color }
+import ./picture { Pixels, Color }
 import ./shade { Shade }
 import ./tile { Tile }
 
@@ -63,7 +63,7 @@ pub type Stack {
 
 pub fn Stack.new() -> Stack { Stack {} }
 
-pub simd fn Stack.load(edit self, cells: [[Color; 64]; lanes]) {
+pub simd fn Stack.load(edit self, cells: [Pixels; lanes]) {
   simd512.enable()
 
   for lane in 0..lanes {
