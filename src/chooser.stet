@@ -4,15 +4,13 @@
 import ./appraisal { Appraiser, Neighbors }
 import ./array
 import ./cell { Cell }
-import ./machine { Placement }
+import ./machine { Placement, blank }
 import ./picture { Pixels, Color, black }
 import ./shade { Shade }
 import ./stack { Drawings, Stack, lanes }
-import ./tile { Flip, Tile }
+import ./tile { Tile }
 
 type Placements = [Placement; lanes]
-
-const blank = Placement { tile: 0, flip: Flip {}, paper: black, ink: black }
 
 pub type Chooser {
   pub readonly count: Int where 0 <= it <= lanes = 0,

@@ -1,27 +1,46 @@
 // Chooses a tile, a pose and colors for each cell, and then fits the tiles and cells to each other.
 
 import parallel
-import ./album { Album }
+import ./album { Album, DemandCache, Page }
+import ./board { Board, Shown, Slot, Slots }
 import ./cell { Cell }
-import ./chooser { Chooser }
 import ./demand { Demand }
-import ./lines { Crossing }
-import ./machine { Placement, TileSet }
-import ./search { Catalog, Query }
-import ./shade { Shade }
+import ./machine { Placement, Screen, TileSet, max_tiles }
+import ./search { Catalog, Match, no_tile }
 import ./tile { Pose, Tile, canonical }
+import ./turn { Neighbors, Turn }
 
-// `placements` has an item for each cell.
-pub data Layout { tiles: TileSet, placements: List<Placement>, line_weight: F32 }
+// `sums` has, for each part of the cells, their combined demand on each tile.
+pub type Layout {
+  pub readonly board: Board,
+  slots: List<Slot>,
+  first_odd: Size,
+  line_weight: F32,
+  sums: List<List<Demand>> = [],
+}
 
 // Gives each cell its own pattern if the set has it, and otherwise a placeholder for `refine`.
 pub fn Layout.of(cells: Album, take tiles: TileSet, line_weight: F32) -> Layout {
+  Slots { slots, first_odd, slot_of } = Slots.of(cells)
   positions = positions_of(tiles)
-  by_kind = parallel.map(
-    cells.kinds,
-    kind => place_own_pattern(kind.cell, tiles, positions) else kind.cell.place_flat(),
-  )
-  Layout { tiles, placements: cells.kind_of.map(kind => by_kind[kind]), line_weight }
+  var marked = slots
+  var shown = List.filled(marked.size, Shown { placement: machine.blank, earlier_tile: 0 })
+  parallel.each_index(marked.size, i => {
+    target = cells.kinds[marked[i].kind].cell
+    own = place_own_pattern(target, tiles, positions)
+    marked[i].is_exact = own is not none and not target.has_extra_colors
+    shown[i].placement = own else target.place_flat()
+  })
+
+  Layout { board: Board { tiles, shown, slot_of }, slots: marked, first_odd, line_weight }
+}
+
+pub fn Layout.screen(self, page: Page) -> Screen {
+  Screen {
+    columns: page.columns,
+    rows: page.rows,
+    cells: List.filled_by(page.columns * page.rows, i => @board.placement_of(page.start + i)),
+  }
 }
 
 const refining_rounds = 5
@@ -30,43 +49,33 @@ const refining_rounds = 5
 // `pinned` tiles are left alone.
 pub fn Layout.refine(edit self, cells: Album, pinned: Size) {
   // The placeholders say nothing about where lines will end up, so the first turn ignores them.
-  @improve_placements(cells, @settle_exact_cells(cells), :as_painted)
+  @improve_placements(cells, 0, @slots.size, @turn(:as_painted, []))
   for _ in 0..refining_rounds {
-    @improve_tiles(cells, pinned)
-    inexact = @settle_exact_cells(cells)
+    @board.step += 1
+    redrawn = @improve_tiles(cells, pinned)
+    if not redrawn.is_empty() { @follow_tiles(cells, redrawn) }
 
     // If two neighbors moved at once, each could go to meet the line that the other has just left.
-    for is_odd in [false, true] {
-      @improve_placements(cells, inexact.filter(i => is_odd_cell(cells, i) == is_odd), :as_placed)
+    next = @turn(:as_placed, redrawn)
+    for (start, end) in [(0, @first_odd), (@first_odd, @slots.size)] {
+      @board.step += 1
+      @improve_placements(cells, start, end, next)
     }
   }
 }
 
-fn page_of(cells: Album, index: Size) -> album.Page {
-  cells.pages[cells.pages.partition_point(page => page.end() <= index)]
+fn Layout.turn(self, neighbors: Neighbors, redrawn: [Size]) -> Turn {
+  Turn {
+    neighbors,
+    line_weight: @line_weight,
+    all: Catalog.of(@board.tiles, List.filled_by(@board.tiles.size, position => position)),
+    redrawn: Catalog.of(@board.tiles, redrawn),
+  }
 }
 
-// Odd and even cells alternate, like the squares of a chessboard.
-fn is_odd_cell(cells: Album, index: Size) -> Bool {
-  (left, top) = page_of(cells, index).corner_of(index)
-  (left + top) / tile.side % 2 == 1
-}
-
-// Where a cell takes its neighbors' lines to be.
-type Neighbors = as_painted | as_placed
-
-fn Layout.neighbor_error(
-  self,
-  cells: Album,
-  index: Size,
-  crossing: Crossing,
-  neighbors: Neighbors,
-) -> Shade {
-  other = index + crossing.cells_away(page_of(cells, index).columns)
-  match neighbors {
-    :as_painted => Shade {}
-    :as_placed => Shade.of(@placements[other].color_at(@tiles, crossing.across))
-      .minus(Shade.of(cells.color_at(cells.kind_of[other], crossing.across)))
+fn Layout.improve_placements(edit self, cells: Album, start: Size, end: Size, next: Turn) {
+  for moves in next.play(cells, @board, edit @slots, start, end) {
+    for move in moves { @board.shown[move.slot].change(move.to, @board.step) }
   }
 }
 
@@ -80,72 +89,93 @@ fn place_own_pattern(target: Cell, tiles: TileSet, positions: Map<Tile, u8>) -> 
   target.place(position, try tile.find_pose(tiles[position], target.pattern))
 }
 
-// A cell that can be exact always is, which is what keeps the protected ones. Returns the others.
-fn Layout.settle_exact_cells(edit self, cells: Album) -> List<Size> {
-  positions = positions_of(@tiles)
-  var inexact = List<Size>()
-  for i in 0..@placements.size {
-    target = cells.cell(i)
-    if not target.has_extra_colors and place_own_pattern(target, @tiles, positions) is some(exact) {
-      @placements[i] = exact
-    } else {
-      inexact.push(i)
+// A cell that can be exact always is, which is what keeps the protected ones. The others forget
+// what they found, if it depended on a tile that has been redrawn.
+fn Layout.follow_tiles(edit self, cells: Album, redrawn: [Size]) {
+  var is_redrawn = [false; max_tiles]
+  for position in redrawn { is_redrawn[position] = true }
+  (tiles, positions, step) = (copy @board.tiles, positions_of(@board.tiles), @board.step)
+  edit slots = @slots[..]
+  edit shown = @board.shown[..]
+  parallel.each_index(slots.size, i => {
+    (target, present) = (cells.kinds[slots[i].kind].cell, shown[i].placement)
+    exact = if target.has_extra_colors { none } else { place_own_pattern(target, tiles, positions) }
+    placement = exact else present
+    has_changed = placement != present or is_redrawn[present.tile]
+    if has_changed { shown[i].change(placement, step) }
+    found = slots[i].found.position
+    if has_changed or exact is not none or (found != no_tile and is_redrawn[found]) {
+      slots[i].found = Match {}
     }
-  }
 
-  inexact
-}
-
-const movers_per_task = 256
-
-fn Layout.improve_placements(edit self, cells: Album, movers: [Size], neighbors: Neighbors) {
-  catalog = Catalog.of(@tiles, List.filled_by(@tiles.size, position => position))
-  chosen = parallel
-    .map(movers.chunks(movers_per_task).list(), part => {
-      var chooser = Chooser.new(), errors = List<Shade>(), placements = List<Placement>()
-      for i in part {
-        (target, pixels) = (cells.cell(i), cells.pixels_of(cells.kind_of[i]))
-        errors.clear()
-        target.crossings.each(
-          (_, crossing) => errors.push(@neighbor_error(cells, i, crossing, neighbors))
-        )
-        wanted = target.demand(pixels, target.paper, target.ink, @line_weight, errors)
-        best = catalog.best(Query.of(wanted)).position
-        found = target.place(u8(best), wanted.best_pose(@tiles[best]))
-        chooser.add(target, pixels, errors, found, @placements[i])
-        if chooser.is_full() { chooser.choose(@tiles, @line_weight, edit placements) }
-      }
-
-      chooser.choose(@tiles, @line_weight, edit placements)
-      placements
-    })
-    .flatten()
-
-  for k, i in movers { @placements[i] = chosen[k] }
+    slots[i].is_exact = exact is not none
+  })
 }
 
 // The sums are split the same way on any number of cores, so that they round the same way.
 const summing_parts = 16
 
-// Every tile changes at once, so each aims at the lines as they were painted.
-fn Layout.improve_tiles(edit self, cells: Album, pinned: Size) {
-  totals = parallel.fold(
-    @placements.size,
-    summing_parts,
-    List.filled(@tiles.size, Demand {}),
-    (edit sums, i) => {
-      placed = @placements[i]
-      if not placed.is_flat() {
-        wanted = cells.demand(cells.kind_of[i], placed.paper, placed.ink, @line_weight)
-        sums[placed.tile].add(wanted, Pose { flip: placed.flip })
-      }
-    },
-    (edit sums, take part) => {
-      for position, sum in part { sums[position].add(sum, Pose {}) }
-    },
-  )
+// Every tile changes at once, so each aims at the lines as they were painted. Returns the positions
+// of those that changed.
+fn Layout.improve_tiles(edit self, cells: Album, pinned: Size) -> List<Size> {
+  if @sums.is_empty() {
+    @sums = List.filled(summing_parts, List.filled(@board.tiles.size, Demand {}))
+  }
 
-  for position in pinned..@tiles.size {
-    @tiles[position] = totals[position].improve(@tiles[position])
+  (state, line_weight) = (@board, @line_weight)
+  part_size = state.slot_of.size.ceil_div(summing_parts)
+  @sums.parallel_each((part, edit sums) => {
+    start = min(part * part_size, state.slot_of.size)
+    update_sums(
+      edit sums,
+      cells,
+      state,
+      start,
+      min(start + part_size, state.slot_of.size),
+      line_weight,
+    )
+  })
+
+  var redrawn = List<Size>()
+  for position in pinned..@board.tiles.size {
+    var total = Demand {}
+    for sums in @sums { total.add(sums[position], Pose {}) }
+    improved = total.improve(@board.tiles[position])
+    if replace(edit @board.tiles[position], improved) != improved { redrawn.push(position) }
+  }
+
+  redrawn
+}
+
+// Adds up the demands of the cells from `start` to `end` afresh, for each tile that one of them has
+// joined or left. To take a cell's demand back out of a sum would round differently.
+fn update_sums(
+  edit sums: [Demand],
+  cells: Album,
+  state: Board,
+  start: Size,
+  end: Size,
+  line_weight: F32,
+) {
+  var is_stale = [false; max_tiles]
+  for slot in state.slot_of[start..end] {
+    shown = state.shown[slot]
+    if state.is_new(shown) {
+      (is_stale[shown.placement.tile], is_stale[shown.earlier_tile]) = (true, true)
+    }
+  }
+
+  if not is_stale.has(true) { return }
+  for position in 0..sums.size {
+    if is_stale[position] { sums[position] = Demand {} }
+  }
+
+  var cache = DemandCache.new(cells, line_weight)
+  for index in start..end {
+    placed = state.placement_of(index)
+    if is_stale[placed.tile] and not placed.is_flat() {
+      wanted = cache.get(cells, cells.kind_of[index], placed.paper, placed.ink)
+      sums[placed.tile].add(wanted, Pose { flip: placed.flip })
+    }
   }
 }

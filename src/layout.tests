@@ -3,11 +3,26 @@ import ./plain/cell as plain_cell
 import ./plain/layout as plain_layout
 import ./samples { album_of, random_patterns, sketchy_source, source_of, strip_of }
 
+fn Layout.placements(self) -> List<Placement> {
+  List.filled_by(@board.slot_of.size, index => @board.placement_of(index))
+}
+
+// Moves the cells from this slot on, whatever they found before.
+fn Layout.move_from(edit self, cells: Album, start: Size, neighbors: Neighbors) {
+  for edit slot in @slots { slot.found = Match {} }
+  @improve_placements(cells, start, @slots.size, @turn(neighbors, []))
+}
+
 fn Layout.total_cost(self, cells: Album) -> F32 {
   plain_cells = cells.kind_of.map(kind => plain_cell.Cell.of(cells.pixels_of(kind)))
-  plain = plain_layout.Layout { tiles: @tiles, placements: @placements, line_weight: @line_weight }
+  plain = plain_layout.Layout {
+    tiles: @board.tiles,
+    placements: @placements(),
+    line_weight: @line_weight,
+  }
+
   var total = F32(0)
-  for i, placed in @placements { total += plain.cost_of(plain_cells, i, placed, :as_painted) }
+  for i, placed in @placements() { total += plain.cost_of(plain_cells, i, placed, :as_painted) }
   total
 }
 
@@ -20,14 +35,14 @@ test "a tile that isn't pinned is fitted to its cells" {
   pinned = each(0, 1)
   var layout = Layout.of(cells, [near], 0.0)
   layout.refine(cells, pinned)
-  expect layout.tiles[0] == if pinned == 1 { near } else { wanted }
+  expect layout.board.tiles[0] == if pinned == 1 { near } else { wanted }
 }
 
 test "a speck is dropped rather than drawn with a tile that's nothing like it" {
   cells = cells_of([1])
   var layout = Layout.of(cells, [0xFFFF_FFFF], 0.0)
   layout.refine(cells, pinned: 1)
-  expect layout.placements[0].is_flat() and layout.placements[0].paper == black
+  expect layout.placements()[0].is_flat() and layout.placements()[0].paper == black
 }
 
 test "a ramp gets the colors that suit its tile" {
@@ -36,7 +51,7 @@ test "a ramp gets the colors that suit its tile" {
   layout.refine(cells, pinned: 1)
 
   // The ramp is symmetrical, so the tile fits as well either way up.
-  placed = layout.placements[0]
+  placed = layout.placements()[0]
   expect (placed.ink.red, placed.paper.red)
     == if placed.flip.vertical { (180, 60) } else { (30, 150) }
 }
@@ -48,19 +63,20 @@ test "each turn lowers the cost or leaves it, and invents no color" (
 ) {
   cells = album_of(pixels.map(one => source_of(picture.from_cells(1, 1, _ => one))))
   var layout = Layout.of(cells, copy tiles[..], F32(Int(minds_lines)))
+  for edit slot in layout.slots { slot.is_exact = false }
   var cost = layout.total_cost(cells)
   for turn in 0..4 {
     if turn % 2 == 0 {
-      layout.improve_placements(cells, [0, 1, 2], :as_painted)
+      layout.move_from(cells, 0, :as_painted)
     } else {
-      layout.improve_tiles(cells, 0)
+      _ = layout.improve_tiles(cells, 0)
     }
 
     before = replace(edit cost, layout.total_cost(cells))
     expect cost <= before + 0.001
   }
 
-  for i, placed in layout.placements {
+  for i, placed in layout.placements() {
     expect pixels[i].has(placed.paper) and pixels[i].has(placed.ink)
   }
 }
@@ -73,8 +89,8 @@ test "a line takes a worse tile in order to meet its neighbors" {
   cells = cells_of([line, line, line])
   (weight, expected) = each((F32(0), nicked), (F32(2), bent))
   var layout = Layout.of(cells, [nicked, bent], weight)
-  layout.improve_placements(cells, [1], :as_painted)
-  expect layout.placements[1].pattern(layout.tiles) == expected
+  layout.move_from(cells, layout.first_odd, :as_painted)
+  expect layout.placements()[1].pattern(layout.board.tiles) == expected
 }
 
 test "a line moves to meet a neighbor that has had to move" {
@@ -82,11 +98,11 @@ test "a line moves to meet a neighbor that has had to move" {
   rising: Tile = 0x0000_001F_E000_0000
   cells = cells_of([line, line])
   var layout = Layout.of(cells, [lower, rising, line ^ tile.bit_for(27)], 2.0)
-  layout.placements[0] = cells.cell(0).place(0, Pose {})
-  layout.improve_placements(cells, [1], :as_painted)
-  expect layout.placements[1].tile == 2
-  layout.improve_placements(cells, [1], :as_placed)
-  expect layout.placements[1].pattern(layout.tiles) == rising
+  layout.board.shown[0].placement = cells.cell(0).place(0, Pose {})
+  layout.move_from(cells, layout.first_odd, :as_painted)
+  expect layout.placements()[1].tile == 2
+  layout.move_from(cells, layout.first_odd, :as_placed)
+  expect layout.placements()[1].pattern(layout.board.tiles) == rising
 }
 
 test "it ends with the plain version's tiles and placements" (
@@ -102,5 +118,5 @@ test "it ends with the plain version's tiles and placements" (
   var plain = plain_layout.Layout.of(plain_cells, tiles, layout.line_weight)
   layout.refine(cells, pinned: 1)
   plain.refine(plain_cells, pinned: 1)
-  expect layout.tiles == plain.tiles and layout.placements == plain.placements
+  expect layout.board.tiles == plain.tiles and layout.placements() == plain.placements
 }

@@ -12,6 +12,8 @@ pub type TileSet = List<Tile> where 1 <= it.size <= max_tiles
 // What the machine shows in one cell of a screen.
 pub data Placement { tile: u8, flip: Flip, paper: Color, ink: Color }
 
+pub const blank = Placement { tile: 0, flip: Flip {}, paper: picture.black, ink: picture.black }
+
 pub fn Placement.is_flat(self) -> Bool { @paper == @ink }
 
 // Returns where the cell has ink.

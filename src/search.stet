@@ -184,6 +184,8 @@ pub fn Catalog.of(tiles: [Tile], positions: [Size]) -> Catalog {
   }
 }
 
+pub fn Catalog.is_empty(self) -> Bool { @blocks.is_empty() }
+
 pub const no_tile = u32.max_value()
 
 pub data Match { position: u32 = no_tile, cost: F32 = F32.infinity() }

@@ -1,5 +1,6 @@
 // Turns pictures into one tile set, and a screen for each.
 
+import parallel
 import ./album { Album }
 import ./layout { Layout }
 import ./machine { Screen, TileCount, TileSet, max_tiles }
@@ -38,13 +39,8 @@ pub fn squeeze(cells: Album, settings: Settings) -> Squeezed {
     Layout.of(cells, if groups.tiles.is_empty() { [0] } else { groups.tiles }, line_weight)
   if patterns > settings.budget { layout.refine(cells, groups.pinned) }
 
-  screens = cells.pages.map(page => Screen {
-    columns: page.columns,
-    rows: page.rows,
-    cells: copy layout.placements[page.start..page.end()],
-  })
-
-  squeezed = Squeezed { tiles: layout.tiles, screens, patterns }
+  screens = parallel.map(cells.pages, page => layout.screen(page))
+  squeezed = Squeezed { tiles: layout.board.tiles, screens, patterns }
   if not keeps_protected_cells(cells, squeezed) { panic("a protected cell was changed") }
   squeezed
 }
