@@ -63,14 +63,21 @@ pub inline fn from_cells(columns: Size, rows: Size, cell_at: fn(Size) -> Pixels)
 // Returns the pixels of a cell that shows a pattern.
 pub inline fn stamp(pattern: Tile, paper: Color, ink: Color) -> Pixels {
   bits = pattern.reverse_bits()
-  var pixels = [black; 64]
-  for spot in 0..64 {
-    is_ink = ((bits >> spot) & 1) == 1
-    pixels[spot] = Color {
-      red: if is_ink { ink.red } else { paper.red },
-      green: if is_ink { ink.green } else { paper.green },
-      blue: if is_ink { ink.blue } else { paper.blue },
-    }
+  var red = [u8(0); 64], green = [u8(0); 64], blue = [u8(0); 64], pixels = [black; 64]
+  for k in 0..64 {
+    red[k] = if ((bits >> k) & 1) == 1 { ink.red } else { paper.red }
+  }
+
+  for k in 0..64 {
+    green[k] = if ((bits >> k) & 1) == 1 { ink.green } else { paper.green }
+  }
+
+  for k in 0..64 {
+    blue[k] = if ((bits >> k) & 1) == 1 { ink.blue } else { paper.blue }
+  }
+
+  for k in 0..64 {
+    pixels[k] = Color { red: red[k], green: green[k], blue: blue[k] }
   }
 
   pixels
