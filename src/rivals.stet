@@ -10,7 +10,7 @@ import parallel
 import cpu/simd512
 import ./array
 import ./demand { Demand }
-import ./search { Match, Query, lanes, magnitude, no_tile }
+import ./search { Match, Pairs, Query, Rows, lanes, no_tile }
 import ./shortlist { Shortlist }
 import ./sketch { QuerySketch, TileSketch }
 import ./tile { Tile }
@@ -122,6 +122,7 @@ pub fn Rivals.follow(edit self, fates: [Fate], tiles: [Tile], moves: [u32]) {
 data Block {
   tiles: [Tile; lanes],
   energies: [F32; lanes],
+  energy_levels: Pairs,
   amounts: [u32; lanes],
   handicaps: [i32; lanes],
   positions: [u32; lanes],
@@ -134,6 +135,9 @@ fn Rivals.blocks_of(self, positions: [u32], tiles: [Tile]) -> List<Block> {
     Block {
       tiles: array.map(padded, position => tiles[position]),
       energies: array.map(padded, position => @entries[position].sketch.energy),
+      energy_levels: array.filled_by(
+        k => energy_levels(@entries[padded[k / 2]].sketch.energy)[k % 2]
+      ),
       amounts: array.map(padded, position => @entries[position].sketch.amounts),
       handicaps: array.map(padded, position => @entries[position].sketch.handicap()),
       positions: array.filled_by(k => members.get(k) else no_tile),
@@ -146,18 +150,41 @@ const seekers_per_task = 512
 
 type Seat = Int where 0 <= it < seekers_per_task
 
-// The demands of one task. A tile is only compared in full with one whose `least_scores` it
+// A demand's weight and limit as whole numbers, which err on the side of letting a tile through.
+// Their dot product with a tile's `energy_levels` is what its agreement has to make up for.
+type Hurdle = [i16; 2]
+
+// A product is counted in 32nds of a unit of cost.
+const levels_per_cost = 32
+const levels_per_energy: F32 = 4.0
+const levels_per_weight: F32 = 8.0
+
+inline fn hurdle_for(query: Query, limit: F32) -> Hurdle {
+  // The margin is many times what rounding can have changed a cost by.
+  most = (limit + 0.05).ceil().to_int_clamped(-32_768, 32_767)
+  if most == 32_767 { return [0, 0] }
+  [i16((query.weight * levels_per_weight).to_int_clamped(0, 32_767)), i16(most)]
+}
+
+fn energy_levels(energy: F32) -> [i16; 2] {
+  [i16(-(energy * levels_per_energy).to_int_clamped(0, 32_767)), levels_per_cost]
+}
+
+// The demands of one task. A tile only gets a second look from those whose `least_scores` it
 // reaches.
 type Seekers {
   amounts: [u32; seekers_per_task] = [0; seekers_per_task],
   least_scores: [i32; seekers_per_task] = [i32.max_value(); seekers_per_task],
-  limits: [F32; seekers_per_task] = [0.0; seekers_per_task],
+  hurdles: [Hurdle; seekers_per_task] = [[0, 0]; seekers_per_task],
   queries: [Query; seekers_per_task] = [Query {}; seekers_per_task],
   sketches: [QuerySketch; seekers_per_task] = [QuerySketch {}; seekers_per_task],
   positions: [u32; seekers_per_task] = [0; seekers_per_task],
   shortlists: [Shortlist; seekers_per_task] = [Shortlist.new(); seekers_per_task],
   count: Int where 0 <= it <= seekers_per_task = 0,
 }
+
+// A bit for each seat.
+type Seats = [u64; seekers_per_task / 64]
 
 fn Seekers.add(edit self, position: u32, query: Query, outline: QuerySketch, known: Shortlist) {
   seat = @count
@@ -168,8 +195,9 @@ fn Seekers.add(edit self, position: u32, query: Query, outline: QuerySketch, kno
 }
 
 inline fn Seekers.set_limit(edit self, seat: Seat) {
-  @limits[seat] = @shortlists[seat].limit
-  @least_scores[seat] = @sketches[seat].score_for(@queries[seat], @limits[seat])
+  limit = @shortlists[seat].limit
+  @hurdles[seat] = hurdle_for(@queries[seat], limit)
+  @least_scores[seat] = @sketches[seat].score_for(@queries[seat], limit)
 }
 
 // Works outward from the block `home`, since the sooner good tiles are found, the more of the
@@ -177,20 +205,30 @@ inline fn Seekers.set_limit(edit self, seat: Seat) {
 simd fn Seekers.scan(edit self, blocks: [Block], home: Size) {
   simd512.enable()
 
-  var near = [u64(0); seekers_per_task / 64], hopeful = [u16(0); seekers_per_task]
+  var near: Seats = [0; seekers_per_task / 64], hopes = [u16(0); seekers_per_task]
   for distance in 0..1 << blocks.size.bit_width() {
     block = blocks.get(home ^ distance) else continue
-    @compare_sketches(block, edit near)
-    hopefuls = @compare_parts(block, near, edit hopeful)
-    if hopefuls > 0 { @compare_in_full(block, hopeful[..hopefuls]) }
+    if not @compare_sketches(block, edit near) { continue }
+    rows = search.fold_tiles(block.tiles)
+    @compare_parts(block, rows, near, edit hopes)
+    for first in 0..@count by 32 {
+      var hopeful = u64(masks.bitmask_x32(k => hopes[first + k] != 0))
+      for k in 0..32 { hopes[first + k] = 0 }
+      while hopeful != 0 {
+        @compare_in_full(block, rows, first + masks.first_set_bit(hopeful))
+        hopeful = masks.clear_first_set_bit(hopeful)
+      }
+    }
   }
 }
 
-// Sets a bit for each seeker for which one of the block's tiles scores enough.
-simd fn Seekers.compare_sketches(self, block: Block, edit near: [u64; seekers_per_task / 64]) {
+// Marks the seats for which one of the block's tiles scores enough, and returns true if there's
+// any.
+simd fn Seekers.compare_sketches(self, block: Block, edit near: Seats) -> Bool {
   simd512.enable()
   hint.no_inline()
 
+  var any_bits = u64(0)
   for word in 0..@count.ceil_div(64) {
     var amounts = [[u32(0); lanes]; 4], best = [[i32.min_value(); lanes]; 4]
     for row in 0..4 {
@@ -212,60 +250,61 @@ simd fn Seekers.compare_sketches(self, block: Block, edit near: [u64; seekers_pe
     }
 
     near[word] = bits
+    any_bits |= bits
   }
+
+  any_bits != 0
 }
 
-// Lists the near seekers for which a tile would be cheap enough if each part could have either
-// sign, and returns how many there are. That's quicker than trying the poses, and nearly as strict.
+// For each near seat, marks the tiles that would be cheap enough if each part could have either
+// sign. That's quicker than trying the poses, and nearly as strict.
 simd fn Seekers.compare_parts(
   self,
   block: Block,
-  near: [u64; seekers_per_task / 64],
-  edit hopeful: [u16; seekers_per_task],
-) -> Size {
+  folded: Rows,
+  near: Seats,
+  edit hopes: [u16; seekers_per_task],
+) {
   simd512.enable()
   hint.no_inline()
 
-  rows = search.fold_tiles(block.tiles)
-  var count: Size = 0
-  for word in 0..seekers_per_task / 64 {
+  (rows, energies) = (copy folded, copy block.energy_levels)
+  for word in 0..@count.ceil_div(64) {
     var bits = near[word]
     while bits != 0 {
       seat = 64 * word + masks.first_set_bit(bits)
       bits = masks.clear_first_set_bit(bits)
       parts = @queries[seat].parts(rows)
-      cheap = masks.bitmask_x16(k => {
-        agreement = (magnitude(parts[0][k]) +% magnitude(parts[1][k]))
-          +% (magnitude(parts[2][k]) +% magnitude(parts[3][k]))
-        block.energies[k] * @queries[seat].weight - F32(agreement) <= @limits[seat]
-      })
-
-      hopeful[count] = u16(seat)
-      count += Int(cheap != 0)
+      var sizes = [i16(0); 2 * lanes], hurdles = [i16(0); 2 * lanes], scores = [i32(0); lanes]
+      for k in 0..2 * lanes { sizes[k] = size_of(parts[0][k]) +% size_of(parts[1][k]) }
+      for k in 0..2 * lanes { hurdles[k] = @hurdles[seat][k % 2] }
+      search.add_pair_products(edit scores, energies, hurdles)
+      search.add_pair_products(edit scores, sizes, [levels_per_cost; 2 * lanes])
+      hopes[seat] = masks.bitmask_x16(k => scores[k] >= 0)
     }
   }
-
-  count
 }
 
-simd fn Seekers.compare_in_full(edit self, block: Block, seats: [u16]) {
-  simd512.enable()
-  hint.no_inline()
+inline fn size_of(part: i16) -> i16 {
+  if part < 0 { 0 -% part } else { part }
+}
 
-  rows = search.fold_tiles(block.tiles)
-  for seat in seats {
-    costs = @queries[seat].costs(rows, block.energies)
-    var cheap = u64(masks.bitmask_x16(k => costs[k] <= @limits[seat]))
-    if cheap == 0 { continue }
-    while cheap != 0 {
-      lane = masks.first_set_bit(cheap)
-      cheap = masks.clear_first_set_bit(cheap)
-      position = block.positions[lane]
-      if position != no_tile and position != @positions[seat] {
-        @shortlists[seat].offer(Match { position, cost: costs[lane] })
-      }
-    }
+inline fn Seekers.compare_in_full(edit self, block: Block, rows: Rows, seat: Seat) {
+  costs = @queries[seat].costs(rows, block.energies)
+  var known = @shortlists[seat]
+  var cheap = u64(masks.bitmask_x16(k => {
+    (costs[k] <= known.limit)
+      & (block.positions[k] != no_tile)
+      & (block.positions[k] != @positions[seat])
+  }))
 
-    @set_limit(seat)
+  if cheap == 0 { return }
+  while cheap != 0 {
+    lane = masks.first_set_bit(cheap)
+    cheap = masks.clear_first_set_bit(cheap)
+    known.offer(Match { position: block.positions[lane], cost: costs[lane] })
   }
+
+  @shortlists[seat] = known
+  @set_limit(seat)
 }

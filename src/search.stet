@@ -5,7 +5,8 @@
 // whole parts. Inversion changes the sign of all four. So one dot product of 64 bytes, kept as
 // four partial sums, gives the cost of all eight poses.
 //
-// Each lane holds a different tile, so nothing is added across lanes.
+// Each tile has two lanes side by side, which work on two of its parts. That takes half as many
+// loads of the demand as a lane for each tile would.
 //
 // A sum here has at most 64 products of two bytes, so none of the wrapping operators ever wraps.
 
@@ -38,8 +39,18 @@ pub inline fn fold(plane: Plane) -> Plane {
 // multiplies bytes needs one side to be unsigned.
 const offset = 2
 
-// A folded demand, with four signed bytes in each word. `corrections` cancel `offset` in each part.
-pub data Query { words: [u32; 16] = [0; 16], corrections: [i32; 4] = [0; 4], weight: F32 = 0.0 }
+// A folded demand. Each half of a word has four signed bytes of one part. Each half of a correction
+// cancels `offset` in one part.
+pub data Query { words: [u64; 8] = [0; 8], corrections: [u64; 2] = [0; 2], weight: F32 = 0.0 }
+
+// Returns where a folded number is among a Query's bytes.
+fn byte_for(number: Int) -> Int {
+  number / 32 * 32 + number % 16 / 4 * 8 + number / 16 % 2 * 4 + number % 4
+}
+
+fn number_at(byte: Int) -> Int {
+  byte / 32 * 32 + byte / 4 % 2 * 16 + byte % 32 / 8 * 4 + byte % 4
+}
 
 // Scales a demand so that its pull fills a byte, which doesn't change the order of its costs.
 // Rounding may, so a search can choose the second of two tiles that cost nearly the same.
@@ -55,20 +66,24 @@ pub simd fn Query.of(wanted: Demand) -> Query {
     levels[k] = i32((parts[k] * scale).round().to_int_clamped(-127, 127))
   }
 
-  for k in 0..64 { bytes[k] = u8.wrap(levels[k]) }
+  for k in 0..64 { bytes[k] = u8.wrap(levels[number_at(k)]) }
 
-  var words = [u32(0); 16], corrections = [i32(0); 4]
+  var halves = [u32(0); 16], words = [u64(0); 8], corrections = [u64(0); 2]
   for k in 0..16 {
-    words[k] = u32(bytes[4 * k])
+    halves[k] = u32(bytes[4 * k])
       | (u32(bytes[4 * k + 1]) << 8)
       | (u32(bytes[4 * k + 2]) << 16)
       | (u32(bytes[4 * k + 3]) << 24)
   }
 
+  for k in 0..8 {
+    words[k] = u64(halves[2 * k]) | (u64(halves[2 * k + 1]) << 32)
+  }
+
   for part in 0..4 {
     var total = i32(0)
     for k in 0..16 { total = total +% levels[16 * part + k] }
-    corrections[part] = total *% -offset
+    corrections[part / 2] |= u64(u32.wrap(total *% -offset)) << (32 * (part % 2))
   }
 
   Query { words, corrections, weight: wanted.weight * scale }
@@ -77,12 +92,12 @@ pub simd fn Query.of(wanted: Demand) -> Query {
 // Returns the rounded pull, still folded.
 pub inline fn Query.levels(self) -> Plane {
   var bytes = [i8(0); 64], levels = [F32(0); 64]
-  for k in 0..64 { bytes[k] = i8.wrap(@words[k / 4] >> (8 * (k % 4))) }
-  for k in 0..64 { levels[k] = F32(i32(bytes[k])) }
+  for k in 0..64 { bytes[k] = i8.wrap(@words[k / 8] >> (8 * (k % 8))) }
+  for k in 0..64 { levels[k] = F32(i32(bytes[byte_for(k)])) }
   levels
 }
 
-// Sixteen folded tiles. A row has the four bytes of each that meet one word of a Query.
+// Sixteen folded tiles. Two rows meet each word of a Query, with eight of the tiles in each.
 pub type Rows = [[u32; lanes]; 16]
 
 // Four pixels as a byte each, starting from the tile's left edge or its right.
@@ -110,7 +125,16 @@ pub inline fn fold_tiles(tiles: [Tile; lanes]) -> Rows {
     }
   }
 
-  rows
+  var paired = [[u32(0); lanes]; 16]
+  for i in 0..16 {
+    first = i / 8 * 8 + i % 8 / 2
+    for k in 0..lanes {
+      member = k / 4 * 4 + i % 2 * 2 + k % 4 / 2
+      paired[i][k] = if k % 2 == 0 { rows[first][member] } else { rows[first + 4][member] }
+    }
+  }
+
+  paired
 }
 
 // Adds the four products of each lane's unsigned and signed bytes to its sum, in one instruction.
@@ -126,41 +150,74 @@ pub inline fn add_products(edit sums: [i32; lanes], unsigned: [u32; lanes], sign
   }
 }
 
-// Returns each tile's dot product with the query, in its four parts.
-pub inline fn Query.parts(self, rows: Rows) -> [[i32; lanes]; 4] {
-  var parts = [[i32(0); lanes]; 4]
-  for part in 0..4 {
-    var sums = [@corrections[part]; lanes]
-    for y in 0..4 {
-      add_products(edit sums, rows[4 * part + y], [@words[4 * part + y]; lanes])
+inline fn repeat_halves(word: u64) -> [u32; lanes] {
+  words = [word; lanes / 2]
+  var halves = [u32(0); lanes]
+  for k in 0..lanes { halves[k] = u32.wrap(words[k / 2] >> (32 * (k % 2))) }
+  halves
+}
+
+// Two small numbers for each tile.
+pub type Pairs = [i16; 2 * lanes]
+
+// Returns each tile's dot product with the query: its first two parts, and then its last two.
+pub inline fn Query.parts(self, rows: Rows) -> [Pairs; 2] {
+  var parts = [[i16(0); 2 * lanes]; 2]
+  for pair in 0..2 {
+    corrections = repeat_halves(@corrections[pair])
+    var first = [i32(0); lanes], second = [i32(0); lanes]
+    for k in 0..lanes {
+      (first[k], second[k]) = (i32.wrap(corrections[k]), i32.wrap(corrections[k]))
     }
 
-    parts[part] = sums
+    for y in 0..4 {
+      words = repeat_halves(@words[4 * pair + y])
+      add_products(edit first, rows[8 * pair + 2 * y], words)
+      add_products(edit second, rows[8 * pair + 2 * y + 1], words)
+    }
+
+    // A part is 16 products of at most 2 * 127, so the clamp never takes effect. It makes this the
+    // single instruction packssdw.
+    for k in 0..2 * lanes {
+      sum = if k % 8 < 4 { first[k / 8 * 4 + k % 4] } else { second[k / 8 * 4 + k % 4] }
+      parts[pair][k] = i16(sum.clamp(-32_768, 32_767))
+    }
   }
 
   parts
 }
 
-// Returns each tile's cost in its best pose.
+// Returns each tile's cost in its best pose, of the eight that give the four parts their signs.
 pub inline fn Query.costs(self, rows: Rows, energies: [F32; lanes]) -> [F32; lanes] {
   parts = @parts(rows)
-  var costs = [F32(0); lanes]
+  var as_is = [i32(0); lanes], mirrored = [i32(0); lanes], costs = [F32(0); lanes]
+  for pair in 0..2 {
+    var sums = [i32(0); lanes], differences = [i32(0); lanes]
+    add_pair_products(edit sums, parts[pair], [1; 2 * lanes])
+    add_pair_products(edit differences, parts[pair], plus_and_minus)
+    for k in 0..lanes {
+      as_is[k] = as_is[k] +% magnitude(sums[k])
+      mirrored[k] = mirrored[k] +% magnitude(differences[k])
+    }
+  }
+
   for k in 0..lanes {
-    agreement = best_agreement(parts[0][k], parts[1][k], parts[2][k], parts[3][k])
-    costs[k] = energies[k] * @weight - F32(agreement)
+    costs[k] = energies[k] * @weight - F32(max(as_is[k], mirrored[k]))
   }
 
   costs
 }
 
-// Returns the largest of the eight sums that the poses make of the four parts.
-inline fn best_agreement(even: i32, odd_across: i32, odd_down: i32, odd_both: i32) -> i32 {
-  as_is = magnitude(even +% odd_across) +% magnitude(odd_down +% odd_both)
-  mirrored = magnitude(even -% odd_across) +% magnitude(odd_down -% odd_both)
-  max(as_is, mirrored)
+const plus_and_minus: Pairs = array.filled_by(k => i16(1 - k % 2 * 2))
+
+// Adds the dot product of each tile's two pairs to its sum, in one instruction.
+pub inline fn add_pair_products(edit sums: [i32; lanes], a: Pairs, b: Pairs) {
+  for k in 0..lanes {
+    sums[k] = sums[k] +% (i32(a[2 * k]) * i32(b[2 * k]) +% i32(a[2 * k + 1]) * i32(b[2 * k + 1]))
+  }
 }
 
-pub inline fn magnitude(n: i32) -> i32 {
+inline fn magnitude(n: i32) -> i32 {
   if n < 0 { 0 -% n } else { n }
 }
 

@@ -4,41 +4,61 @@ import ./search { Match, no_tile }
 
 const length = 4
 
-// `matches` starts with the best, and its spare places are at the end. No tile that was left out
+// The lists start with the best, and their spare places are at the end. No tile that was left out
 // costs less than `limit`.
 pub type Shortlist {
-  matches: [Match; length] = [Match {}; length],
+  positions: [u32; length] = [no_tile; length],
+  costs: [F32; length] = [F32.infinity(); length],
   pub readonly limit: F32 = F32.infinity(),
 }
 
 pub fn Shortlist.new() -> Shortlist { Shortlist {} }
 
-pub fn Shortlist.is_empty(self) -> Bool { @matches[0].position == no_tile }
+pub fn Shortlist.is_empty(self) -> Bool { @positions[0] == no_tile }
 
-pub fn Shortlist.best(self) -> u32 { @matches[0].position }
+pub fn Shortlist.best(self) -> u32 { @positions[0] }
 
 // A tile that costs more than the limit is refused even if there's room, since one that was left
 // out may be cheaper.
 pub inline fn Shortlist.offer(edit self, offered: Match) {
   if offered.cost > @limit { return }
-  var passed_on = offered
-  for i in 0..length {
-    (held, wins) = (@matches[i], passed_on.beats(@matches[i]))
-    @matches[i] = if wins { passed_on } else { held }
-    passed_on = if wins { held } else { passed_on }
+  Match { position, cost } = offered
+  var earlier_positions = [u32(0); length], earlier_costs = [F32(0); length]
+  for k in 0..length {
+    earlier_positions[k] = if k == 0 { 0 } else { @positions[k - 1] }
   }
 
-  if @matches[length - 1].cost < @limit { @limit = @matches[length - 1].cost }
+  for k in 0..length {
+    earlier_costs[k] = if k == 0 { -F32.infinity() } else { @costs[k - 1] }
+  }
+
+  var positions = copy @positions, costs = copy @costs
+  for k in 0..length {
+    wins = offered.beats(Match { position: positions[k], cost: costs[k] })
+    won_earlier = offered.beats(Match { position: earlier_positions[k], cost: earlier_costs[k] })
+    positions[k] = if won_earlier {
+      earlier_positions[k]
+    } else if wins {
+      position
+    } else {
+      positions[k]
+    }
+
+    costs[k] = if won_earlier { earlier_costs[k] } else if wins { cost } else { costs[k] }
+  }
+
+  (@positions, @costs) = (positions, costs)
+  @limit = if costs[length - 1] < @limit { costs[length - 1] } else { @limit }
 }
 
 // Gives each tile its new position, or drops it if it has none. One that's at the limit is dropped
 // too, since it may now come after another of the same cost. If none is left, the list starts
 // afresh.
-pub fn Shortlist.renumber(edit self, new_position: fn(u32) -> u32?) {
+pub inline fn Shortlist.renumber(edit self, new_position: fn(u32) -> u32?) {
   var kept = Shortlist { limit: @limit }
-  for held in @matches {
-    if held.cost < @limit and new_position(held.position) is some(position) {
-      kept.offer(Match { ..held, position })
+  for k in 0..length {
+    if @costs[k] < @limit and new_position(@positions[k]) is some(position) {
+      kept.offer(Match { position, cost: @costs[k] })
     }
   }
 
