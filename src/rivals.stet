@@ -206,19 +206,73 @@ simd fn Seekers.scan(edit self, blocks: [Block], home: Size) {
   simd512.enable()
 
   var near: Seats = [0; seekers_per_task / 64], hopes = [u16(0); seekers_per_task]
+  var finds = [Find {}; most_finds + seekers_per_task], found: Size = 0
   for distance in 0..1 << blocks.size.bit_width() {
-    block = blocks.get(home ^ distance) else continue
+    number = home ^ distance
+    block = blocks.get(number) else continue
     if not @compare_sketches(block, edit near) { continue }
     rows = search.fold_tiles(block.tiles)
     @compare_parts(block, rows, near, edit hopes)
-    for first in 0..@count by 32 {
-      var hopeful = u64(masks.bitmask_x32(k => hopes[first + k] != 0))
-      for k in 0..32 { hopes[first + k] = 0 }
-      while hopeful != 0 {
-        @compare_in_full(block, rows, first + masks.first_set_bit(hopeful))
-        hopeful = masks.clear_first_set_bit(hopeful)
-      }
+    take_each(edit hopes, seat => {
+      costs = @queries[seat].costs(rows, block.energies)
+      cheap = masks.bitmask_x16(k => {
+        is_rival = (block.positions[k] != no_tile) & (block.positions[k] != @positions[seat])
+        is_rival & (costs[k] <= @shortlists[seat].limit)
+      })
+
+      finds[found] = Find { costs, cheap, seat: u16(seat), block: u32(number) }
+      found += Int(cheap != 0)
+    })
+
+    if found >= most_finds { @offer(finds[..replace(edit found, 0)], blocks) }
+  }
+
+  @offer(finds[..found], blocks)
+}
+
+// The tiles of a block that were `cheap` enough for a seat's shortlist.
+data Find { costs: [F32; lanes] = [0.0; lanes], cheap: u16 = 0, seat: u16 = 0, block: u32 = 0 }
+
+// Finds wait until there are this many, so that the processor can work on several at once.
+const most_finds = 32
+
+simd fn Seekers.offer(edit self, finds: [Find], blocks: [Block]) {
+  simd512.enable()
+  hint.no_inline()
+
+  for find in finds {
+    var known = @shortlists[find.seat], cheap = u64(find.cheap)
+    loop {
+      lane = masks.first_set_bit(cheap)
+      known.offer(Match { position: blocks[find.block].positions[lane], cost: find.costs[lane] })
+      cheap = masks.clear_first_set_bit(cheap)
+      if cheap == 0 { break }
     }
+
+    @shortlists[find.seat] = known
+  }
+
+  for find in finds { @set_limit(find.seat) }
+}
+
+// Visits each seat whose mark isn't zero, and clears the marks. They're few and scattered, so it
+// uses a single loop, whose end is the only branch to be guessed wrong.
+inline fn take_each(edit marks: [u16; seekers_per_task], visit: fn(Seat)) {
+  var seats: Seats = [0; seekers_per_task / 64], words = u64(0)
+  for word in 0..seats.size {
+    low = masks.bitmask_x32(k => marks[64 * word + k] != 0)
+    high = masks.bitmask_x32(k => marks[64 * word + 32 + k] != 0)
+    seats[word] = u64(low) | (u64(high) << 32)
+    words |= u64(Int(seats[word] != 0)) << word
+  }
+
+  while words != 0 {
+    word = masks.first_set_bit(words)
+    seat = 64 * word + masks.first_set_bit(seats[word])
+    seats[word] = masks.clear_first_set_bit(seats[word])
+    words ^= u64(Int(seats[word] == 0)) << word
+    marks[seat] = 0
+    visit(seat)
   }
 }
 
@@ -287,24 +341,4 @@ simd fn Seekers.compare_parts(
 
 inline fn size_of(part: i16) -> i16 {
   if part < 0 { 0 -% part } else { part }
-}
-
-inline fn Seekers.compare_in_full(edit self, block: Block, rows: Rows, seat: Seat) {
-  costs = @queries[seat].costs(rows, block.energies)
-  var known = @shortlists[seat]
-  var cheap = u64(masks.bitmask_x16(k => {
-    (costs[k] <= known.limit)
-      & (block.positions[k] != no_tile)
-      & (block.positions[k] != @positions[seat])
-  }))
-
-  if cheap == 0 { return }
-  while cheap != 0 {
-    lane = masks.first_set_bit(cheap)
-    cheap = masks.clear_first_set_bit(cheap)
-    known.offer(Match { position: block.positions[lane], cost: costs[lane] })
-  }
-
-  @shortlists[seat] = known
-  @set_limit(seat)
 }

@@ -21,8 +21,9 @@ pub fn Shortlist.best(self) -> u32 { @positions[0] }
 // A tile that costs more than the limit is refused even if there's room, since one that was left
 // out may be cheaper.
 pub inline fn Shortlist.offer(edit self, offered: Match) {
-  if offered.cost > @limit { return }
-  Match { position, cost } = offered
+  is_refused = offered.cost > @limit
+  position = offered.position | (0 -% u32(Int(is_refused)))
+  cost = if is_refused { F32.infinity() } else { offered.cost }
   var earlier_positions = [u32(0); length], earlier_costs = [F32(0); length]
   for k in 0..length {
     earlier_positions[k] = if k == 0 { 0 } else { @positions[k - 1] }
@@ -34,8 +35,12 @@ pub inline fn Shortlist.offer(edit self, offered: Match) {
 
   var positions = copy @positions, costs = copy @costs
   for k in 0..length {
-    wins = offered.beats(Match { position: positions[k], cost: costs[k] })
-    won_earlier = offered.beats(Match { position: earlier_positions[k], cost: earlier_costs[k] })
+    wins = Match { position, cost }.beats(Match { position: positions[k], cost: costs[k] })
+    won_earlier = Match { position, cost }.beats(Match {
+      position: earlier_positions[k],
+      cost: earlier_costs[k],
+    })
+
     positions[k] = if won_earlier {
       earlier_positions[k]
     } else if wins {
