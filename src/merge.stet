@@ -2,71 +2,139 @@
 
 import parallel
 import ./album { Album, DemandCache }
-import ./cell { Cell }
 import ./demand { Demand }
 import ./machine { TileCount }
 import ./rivals { Fate, Rivals }
 import ./search
 import ./tile { Pose, Tile, canonical }
 
-// Tiles, and for each the combined demand of the cells that use it. Protected cells need the first
-// `pinned` tiles, so those are never changed or removed.
-pub type Groups { pub readonly tiles: List<Tile>, pub readonly pinned: Size, demands: List<Demand> }
+// Tiles, and for each the group of cells that use it. Protected cells need the first `pinned`
+// tiles, so those are never changed or removed.
+pub type Groups {
+  pub readonly tiles: List<Tile>,
+  pub readonly pinned: Size,
+  groups: List<Group>,
+  line_weight: F32,
+}
+
+// `sum` is the combined demand of the group's cells. Most groups have only one, of this `kind`,
+// which shows the tile in this `pose`. Its demand is large, so it's worked out when it's needed.
+data Group { kind: u32, pose: Pose, sum: Box<Demand>? = none, offer: Offer? = none }
+
+// The group's cells could show another's tile, in this pose.
+data Offer { tile: Tile, pose: Pose, extra_cost: F32 }
 
 // Gives each pattern a tile, which it shares only with its own poses. Lines are expected to
 // stay where they are in the neighboring cells.
 pub fn Groups.of(cells: Album, line_weight: F32) -> Groups {
-  var positions = Map<Tile, u32>()
-  for kind in cells.kinds {
-    if kind.cell.is_protected { _ = join(edit positions, kind.cell) }
+  var members = parallel.map(cells.kinds, kind => Member.of(kind.cell.pattern))
+  var positions = Map<Tile, u32>(), groups = List<Group>(), pinned = 0
+  for takes_protected in [true, false] {
+    for i, kind in cells.kinds {
+      if kind.cell.is_flat() or kind.cell.is_protected != takes_protected { continue }
+      edit member = members[i]
+      member.position = positions.get_or_insert(member.tile, u32(groups.size))
+      if member.position == groups.size { groups.push(Group { kind: u32(i), pose: member.pose }) }
+    }
+
+    if takes_protected { pinned = groups.size }
   }
 
-  pinned = positions.size
-  members = cells.kinds.map(kind => join(edit positions, kind.cell))
-  var demands = List.filled(positions.size, Demand {}), cache = DemandCache.new(cells, line_weight)
-  for kind in cells.kind_of {
-    member = members[kind] else continue
-    one = cells.kinds[kind].cell
-    demands[member.position].add(cache.get(cells, kind, one.paper, one.ink), member.pose)
-  }
-
-  Groups { tiles: positions.keys(), pinned, demands }
+  sum_demands(edit groups, cells, members, line_weight)
+  Groups { tiles: positions.keys(), pinned, groups, line_weight }
 }
 
-// A cell's group, and the pose in which it shows the group's tile.
-data Member { position: u32, pose: Pose }
+// A kind's tile, the pose in which it shows it, and its group. A flat kind has no group.
+data Member { tile: Tile, pose: Pose, position: u32 = search.no_tile }
 
-fn join(edit positions: Map<Tile, u32>, one: Cell) -> Member? {
-  if one.is_flat() { return none }
-  pattern = canonical(one.pattern)
+fn Member.of(pattern: Tile) -> Member {
+  shared = canonical(pattern)
   Member {
-    position: positions.get_or_insert(pattern, u32(positions.size)),
-    pose: tile.find_pose(pattern, one.pattern) else panic("a canonical tile has a pose"),
+    tile: shared,
+    pose: tile.find_pose(shared, pattern) else panic("a canonical tile has a pose"),
   }
 }
 
-pub fn Groups.shrink(edit self, budget: TileCount) {
+// Each task goes through all the cells, so that a group's are added in their order.
+const summing_tasks = 8
+
+// Gives a sum to each group of more than one cell.
+fn sum_demands(edit groups: [Group], cells: Album, members: [Member], line_weight: F32) {
+  var sizes = List.filled(groups.size, u32(0))
+  position_of = members.map(member => member.position)
+  for kind in cells.kind_of {
+    if position_of[kind] != search.no_tile { sizes[position_of[kind]] += 1 }
+  }
+
+  groups.parallel_chunks(1 + groups.size / summing_tasks, (first, edit part) => {
+    var cache = DemandCache.new(cells, line_weight)
+    for kind in cells.kind_of {
+      position = position_of[kind]
+      if not (first <= position < first + part.size) or sizes[position] == 1 { continue }
+      edit group = part[position - first]
+      if group.sum is none { group.sum = Box.of(Demand {}) }
+      one = cells.kinds[kind].cell
+      if edit group.sum is some(sum) {
+        sum.value.add(cache.get(cells, kind, one.paper, one.ink), members[kind].pose)
+      }
+    }
+  })
+}
+
+fn Group.demand(self, cells: Album, line_weight: F32) -> Demand {
+  if @sum is some(sum) { return sum.value }
+  one = cells.kinds[@kind].cell
+  var wanted = Demand {}
+  wanted.add(cells.demand(@kind, one.paper, one.ink, line_weight), @pose)
+  wanted
+}
+
+fn Groups.demand_at(self, cells: Album, position: Size) -> Demand {
+  @groups[position].demand(cells, @line_weight)
+}
+
+pub fn Groups.shrink(edit self, cells: Album, budget: TileCount) {
   require @pinned <= budget
   claim @tiles.size <= budget
 
   if @tiles.size <= budget { return }
   var others = Rivals.of(@tiles)
-  while @tiles.size > budget { @merge_cheapest(edit others, @tiles.size - budget) }
+  while @tiles.size > budget { @merge_cheapest(cells, edit others, @tiles.size - budget) }
 }
 
 // The cells of group `from` could show the tile of group `into`, in this pose.
-data Merge { from: Size, into: Size, pose: Pose, extra_cost: F32 }
+data Merge { from: u32, into: u32, pose: Pose, extra_cost: F32 }
 
-fn Groups.possible_merges(self, edit others: Rivals) -> List<Merge> {
-  others.update(@tiles, @pinned, position => @demands[position])
-  parallel.filled_by(@tiles.size - @pinned, i => {
-    from = @pinned + i
-    into = others.best_for(from)
-    wanted = @demands[from]
-    pose = wanted.best_pose(@tiles[into])
-    extra_cost = wanted.cost(pose.apply(@tiles[into])) - wanted.cost(@tiles[from])
-    Merge { from, into, pose, extra_cost }
+// Returns a merge for each group that isn't pinned. An offer stands until either tile changes, or
+// the group grows.
+fn Groups.possible_merges(edit self, cells: Album, edit others: Rivals) -> List<Merge> {
+  others.update(@tiles, @pinned, position => @demand_at(cells, position))
+  (tiles, pinned, line_weight) = (@tiles[..], @pinned, @line_weight)
+  edit groups = @groups[pinned..]
+  var merges = List.filled(groups.size, Merge { from: 0, into: 0, pose: Pose {}, extra_cost: 0.0 })
+  parallel.each_index(groups.size, i => {
+    (from, into) = (pinned + i, others.best_for(pinned + i))
+    offer = if groups[i].offer is some(standing) and standing.tile == tiles[into] {
+      standing
+    } else {
+      Offer.of(groups[i].demand(cells, line_weight), tiles[from], tiles[into])
+    }
+
+    groups[i].offer = offer
+    merges[i] = Merge {
+      from: u32(from),
+      into: u32(into),
+      pose: offer.pose,
+      extra_cost: offer.extra_cost,
+    }
   })
+
+  merges
+}
+
+fn Offer.of(wanted: Demand, own: Tile, other: Tile) -> Offer {
+  pose = wanted.best_pose(other)
+  Offer { tile: other, pose, extra_cost: wanted.cost(pose.apply(other)) - wanted.cost(own) }
 }
 
 // A round removes only this fraction of the excess, since each merge changes what others cost.
@@ -74,32 +142,41 @@ fn Groups.possible_merges(self, edit others: Rivals) -> List<Merge> {
 const excess_per_merge = 4
 
 // Always makes at least one merge.
-fn Groups.merge_cheapest(edit self, edit others: Rivals, excess: Size) {
-  var merges = @possible_merges(edit others)
-  merges.sort_by(merge => merge.extra_cost)
+fn Groups.merge_cheapest(edit self, cells: Album, edit others: Rivals, excess: Size) {
+  var merges = @possible_merges(cells, edit others)
+  merges.sort_by_int(merge => merge.extra_cost.ordered_bits())
 
-  var fates = List.filled(@tiles.size, Fate.untouched), left = excess.ceil_div(excess_per_merge)
+  var fates = List.filled(@tiles.size, Fate.untouched), chosen = List<Merge>()
+  wanted = excess.ceil_div(excess_per_merge)
   for merge in merges[..excess] {
-    if left == 0 { break }
+    if chosen.size == wanted { break }
 
     // The cost no longer holds if the group has grown, or the other tile has gone.
     if fates[merge.from] is not :untouched or fates[merge.into] is :removed { continue }
-    @demands.edit_two(merge.into, merge.from, (edit into, edit from) => into.add(from, merge.pose))
     (fates[merge.from], fates[merge.into]) = (:removed, :grown)
-    left -= 1
+    chosen.push(merge)
   }
 
-  edit tiles = @tiles[..]
-  parallel.each_index(fates.size, position => {
-    if position >= @pinned and fates[position] is :grown {
-      improved = @demands[position].improve(tiles[position])
-      if improved != tiles[position] { (tiles[position], fates[position]) = (improved, :redrawn) }
-    }
-  })
+  // The sort is stable, so each group takes the others in from the cheapest on.
+  chosen.sort_by_int(merge => merge.into)
+  grown = parallel.map(chosen.chunks_by(merge => merge.into), joining => @grow(cells, joining))
+  for (position, pattern, sum) in take grown {
+    (@groups[position].sum, @groups[position].offer) = (sum, none)
+    if replace(edit @tiles[position], pattern) != pattern { fates[position] = :redrawn }
+  }
 
   others.follow(fates, @tiles, moves_after(fates))
   remove_groups(edit @tiles, fates)
-  remove_groups(edit @demands, fates)
+  remove_groups(edit @groups, fates)
+}
+
+// Returns the position of the group that these merges go into, with its new tile and demand.
+fn Groups.grow(self, cells: Album, merges: [Merge]) -> (u32, Tile, Box<Demand>) {
+  position = merges[0].into
+  var sum = @demand_at(cells, position)
+  for merge in merges { sum.add(@demand_at(cells, merge.from), merge.pose) }
+  pattern = if position < @pinned { @tiles[position] } else { sum.improve(@tiles[position]) }
+  (position, pattern, Box.of(sum))
 }
 
 // The last group takes the place of each one that's removed. Positions decide ties.

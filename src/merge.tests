@@ -1,12 +1,14 @@
 import ./picture { gray }
+import ./plain/cell as plain_cell
 import ./plain/merge as plain_merge
 import ./samples {
   Stamp, album_of, picture_of, plain_demand_of, random_patterns, source_of, strip_of,
 }
 
 fn survivors(art: picture.Picture, budget: TileCount) -> Set<Tile> {
-  var groups = Groups.of(album_of([source_of(art)]), line_weight: 0.0)
-  groups.shrink(budget)
+  cells = album_of([source_of(art)])
+  var groups = Groups.of(cells, line_weight: 0.0)
+  groups.shrink(cells, budget)
   Set.of(groups.tiles.map(pattern => canonical(pattern)))
 }
 
@@ -33,27 +35,29 @@ test "a shared tile becomes what its cells have in common" {
 type SmallBudget = Int where 1 <= it <= 8
 
 test "it stops at the budget, and not below" (patterns: List<Tile>, budget: SmallBudget) {
-  var groups = Groups.of(album_of([source_of(strip_of(patterns + [1]))]), line_weight: 1.0)
+  cells = album_of([source_of(strip_of(patterns + [1]))])
+  var groups = Groups.of(cells, line_weight: 1.0)
   before = groups.tiles.size
-  groups.shrink(budget)
+  groups.shrink(cells, budget)
   expect groups.tiles.size == min(before, budget)
 }
 
 // Dots and shifted copies make many tiles that cost exactly the same.
 test "it keeps the plain version's tiles, in the same order" (
   shapes: [Tile; 3],
-  cells: [(u8, tile.Spot); 24],
+  flaws: [(u8, tile.Spot); 24],
   budget: SmallBudget,
 ) {
-  patterns = cells.map(((choice, spot)) => (shapes.get(choice % 5) else 0) ^ tile.bit_for(spot))
-  var groups = Groups.of(album_of([source_of(strip_of(patterns), [3])]), line_weight: 0.2)
-  var plain = plain_merge.Groups {
-    tiles: groups.tiles,
-    pinned: groups.pinned,
-    demands: groups.demands.map(wanted => plain_demand_of(wanted)),
+  patterns = flaws.map(((choice, spot)) => (shapes.get(choice % 5) else 0) ^ tile.bit_for(spot))
+  art = source_of(strip_of(patterns), [3])
+  cells = album_of([art])
+  var groups = Groups.of(cells, line_weight: 0.2)
+  var plain = plain_merge.Groups.of(plain_cell.cut(art), line_weight: 0.2)
+  for position, wanted in plain.demands {
+    expect plain_demand_of(groups.demand_at(cells, position)) == wanted
   }
 
-  groups.shrink(budget)
+  groups.shrink(cells, budget)
   plain.shrink(budget)
   expect groups.tiles == plain.tiles
 }

@@ -63,24 +63,19 @@ pub inline fn from_cells(columns: Size, rows: Size, cell_at: fn(Size) -> Pixels)
 // Returns the pixels of a cell that shows a pattern.
 pub inline fn stamp(pattern: Tile, paper: Color, ink: Color) -> Pixels {
   bits = pattern.reverse_bits()
-  var red = [u8(0); 64], green = [u8(0); 64], blue = [u8(0); 64], pixels = [black; 64]
+  var packed = [u32(0); 64], pixels = [black; 64]
   for k in 0..64 {
-    red[k] = if ((bits >> k) & 1) == 1 { ink.red } else { paper.red }
+    packed[k] = if ((bits >> k) & 1) == 1 { ink.packed() } else { paper.packed() }
   }
 
-  for k in 0..64 {
-    green[k] = if ((bits >> k) & 1) == 1 { ink.green } else { paper.green }
-  }
-
-  for k in 0..64 {
-    blue[k] = if ((bits >> k) & 1) == 1 { ink.blue } else { paper.blue }
-  }
-
-  for k in 0..64 {
-    pixels[k] = Color { red: red[k], green: green[k], blue: blue[k] }
-  }
-
+  unpack(packed, edit pixels)
   pixels
+}
+
+inline fn unpack(packed: [u32], edit pixels: [Color]) {
+  require packed.size == pixels.size
+
+  for i in 0..packed.size { pixels[i] = Color.of_packed(packed[i]) }
 }
 
 pub fn paint(width: Length, height: Length, color_at: fn(Int, Int) -> Color) -> Picture {

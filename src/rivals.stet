@@ -19,11 +19,12 @@ import ./tile { Tile }
 // new tile too.
 pub type Fate = untouched | grown | redrawn | removed
 
-// `outline` is the demand's sketch, once it's been made.
+// `query` and `outline` are only made again when the shortlist is empty.
 data Entry {
   sketch: TileSketch,
+  query: Query = Query {},
+  outline: QuerySketch = QuerySketch {},
   shortlist: Shortlist = Shortlist.new(),
-  outline: QuerySketch? = none,
   is_redrawn: Bool = false,
 }
 
@@ -51,40 +52,36 @@ pub fn Rivals.update(edit self, tiles: [Tile], pinned: Size, demand_of: pure fn(
     if entry.shortlist.is_empty() { uninformed.push(position) } else { informed.push(position) }
   }
 
-  @compare(uninformed, @blocks_of(@order, tiles), tiles, demand_of)
-  if not redrawn.is_empty() {
-    @compare(informed, @blocks_of(redrawn, tiles), tiles, demand_of)
-  }
+  @entries.parallel_each((position, edit entry) => {
+    if position >= pinned and entry.shortlist.is_empty() {
+      entry.query = Query.of(demand_of(position))
+      entry.outline = QuerySketch.of(entry.query, tiles[position])
+    }
+  })
+
+  @compare(uninformed, @blocks_of(@order, tiles))
+  if not redrawn.is_empty() { @compare(informed, @blocks_of(redrawn, tiles)) }
 }
 
 // Small tasks share out a small search evenly, and large ones fold each block less often.
 const least_tasks = 32
 
-fn Rivals.compare(
-  edit self,
-  positions: [u32],
-  blocks: [Block],
-  tiles: [Tile],
-  demand_of: pure fn(Size) -> Demand,
-) {
+fn Rivals.compare(edit self, positions: [u32], blocks: [Block]) {
   size = (positions.size / least_tasks).round_up(64).clamp(64, seekers_per_task)
   found = parallel.filled_by(positions.size.ceil_div(size), task => {
     var seekers = Seekers {}
     for position in positions.chunk_up_to(task, size) {
       entry = @entries[position]
-      query = Query.of(demand_of(position))
-      outline = entry.outline else QuerySketch.of(query, tiles[position])
-      seekers.add(position, query, outline, entry.shortlist)
+      seekers.add(position, entry.query, entry.outline, entry.shortlist)
     }
 
     seekers.scan(blocks, (task * size + seekers.count / 2) * blocks.size / positions.size)
-    List.filled_by(seekers.count, seat => (seekers.shortlists[seat], seekers.sketches[seat]))
+    seekers.shortlists[..seekers.count].list()
   })
 
-  for task, part in found {
-    for seat, (shortlist, outline) in part {
-      edit entry = @entries[positions[task * size + seat]]
-      (entry.shortlist, entry.outline) = (shortlist, outline)
+  for task, shortlists in found {
+    for seat, shortlist in shortlists {
+      @entries[positions[task * size + seat]].shortlist = shortlist
     }
   }
 }

@@ -32,7 +32,7 @@ pub fn squeeze(cells: Album, settings: Settings) -> Squeezed {
   var groups = Groups.of(cells, line_weight)
   if groups.pinned > settings.budget { fail Refusal.too_many_patterns(groups.pinned) }
   patterns = groups.tiles.size
-  groups.shrink(settings.budget)
+  groups.shrink(cells, settings.budget)
 
   // Flat cells can use any tile, but there has to be one.
   var layout =

@@ -1,8 +1,37 @@
-import ../tile { Pose, Tile }
+import ../shade { Shade }
+import ../tile { Pose, Tile, canonical }
+import ./cell { Cell }
 import ./demand { Demand }
 import ./search
 
 pub data Groups { tiles: List<Tile>, pinned: Size, demands: List<Demand> }
+
+pub fn Groups.of(cells: [Cell], line_weight: F32) -> Groups {
+  var positions = Map<Tile, Size>()
+  for member in cells {
+    if member.is_protected { add_pattern(edit positions, member) }
+  }
+
+  pinned = positions.size
+  for member in cells { add_pattern(edit positions, member) }
+
+  var demands = List.filled(positions.size, Demand {})
+  for member in cells {
+    if member.is_flat() { continue }
+    pattern = canonical(member.pattern)
+    position = positions.get(pattern) else panic("every pattern was added")
+    pose = tile.find_pose(pattern, member.pattern) else panic("a canonical tile has a pose")
+    demands[position].add(member.demand(member.paper, member.ink, line_weight, _ => Shade {}), pose)
+  }
+
+  Groups { tiles: positions.keys(), pinned, demands }
+}
+
+fn add_pattern(edit positions: Map<Tile, Size>, member: Cell) {
+  if not member.is_flat() {
+    _ = positions.get_or_insert(canonical(member.pattern), positions.size)
+  }
+}
 
 pub fn Groups.shrink(edit self, budget: Size) {
   while @tiles.size > budget { @merge_cheapest(@tiles.size - budget) }
