@@ -160,34 +160,41 @@ fn output_names(pictures: [cli.File]) -> List<Text> {
   names
 }
 
+// Makes and saves `count` sets of outputs, and returns their reports.
+fn save_outputs(folder: Path, count: Size, make: concurrent fn(Int) -> Outputs) -> List<Text> {
+  io.make_folders(folder)
+  save_in_batches(folder, count, make) catch io.Error { reason: :too_many, .. } {
+    List.filled_by(count, i => {
+      made = make(i)
+      for file in made.files { io.save("{folder}/{file.name}", file.contents) }
+      made.report
+    })
+  }
+}
+
 // The files of a batch share their syncs. Each stays open until then, so the cores' batches have
 // only about this many screens between them.
-const screens_in_batches = 80
+const screens_in_batches = 256
 
-// Makes and saves `count` sets of outputs on all cores, and returns their reports.
-fn save_outputs(path: Path, count: Size, make: concurrent fn(Int) -> Outputs) -> Text {
-  rounds = count.ceil_div(screens_in_batches)
-  batch_size = count.ceil_div(rounds * cores.count())
-  io.make_folders(path)
-  cores
-    .map(List.filled_by(count.ceil_div(batch_size), i => i * batch_size), first => {
-      folder = io.Folder.open_to_edit(path)
-      var report = ""
-      file_changes.save_many((edit batch) => {
-        for i in first..min(first + batch_size, count) {
-          made = make(i)
-          for file in made.files {
-            options = file_changes.SaveOptions { mode: 0o666 }
-            batch.stage(folder, file.name, options, add => add(file.contents))
-          }
-
-          report += made.report
+// Deals the outputs out to the batches in turn, since neighbors tend to be equally slow to make.
+fn save_in_batches(path: Path, count: Size, make: concurrent fn(Int) -> Outputs) -> List<Text> {
+  batches = min(count, count.ceil_div(screens_in_batches) * cores.count())
+  reports = cores.map(List.filled_by(batches, first => first), first => {
+    folder = io.Folder.open_to_edit(path)
+    options = file_changes.SaveOptions { mode: 0o666 }
+    file_changes.save_many((edit batch) => {
+      List.filled_by((count - first).ceil_div(batches), turn => {
+        made = make(first + turn * batches)
+        for file in made.files {
+          batch.stage(folder, file.name, options, add => add(file.contents))
         }
-      })
 
-      report
+        made.report
+      })
     })
-    .join("")
+  })
+
+  List.filled_by(count, i => reports[i % batches][i / batches])
 }
 
 const max_cells_listed = 8
@@ -218,10 +225,12 @@ fn pack(options: Pack) {
   paths: List<Path> = outputs.file_names(names).map(name => "{folder}/{name}")
   refuse_to_overwrite(options.inputs.map(input => input.file()), paths)
   {
-    io.write_stdout(save_outputs(folder, 1 + names.size, i => {
-      if i == 0 { return Outputs.of_tiles(squeezed) }
-      Outputs.of_screen(names[i - 1], cells, squeezed, i - 1)
-    }))
+    io.write_stdout(
+      save_outputs(folder, 1 + names.size, i => {
+        if i == 0 { return Outputs.of_tiles(squeezed) }
+        Outputs.of_screen(names[i - 1], cells, squeezed, i - 1)
+      }).join("")
+    )
   } catch e {
     fail file_failure(:not_written, e)
   }

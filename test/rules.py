@@ -2,6 +2,8 @@
 """Runs the built program on the demo, and on a job of ten screens."""
 import os
 import pathlib
+import resource
+import shutil
 
 from checks import MASK, SPHERES, TITLE, WIRES, check, check_noise, pack
 
@@ -34,5 +36,10 @@ assert [check("again", preview, 256) for preview in previews] == [set()] * 3
 if hasattr(os, "sched_setaffinity"):
     pack("one-core", *demo, preexec_fn=lambda: os.sched_setaffinity(0, [min(os.sched_getaffinity(0))]))
     assert contents("one-core") == contents("demo")
+
+# With too few descriptors to save the files in batches, it saves them one at a time.
+copies = [shutil.copy(WIRES, f"copy{i}.png") for i in range(24)]
+summary = pack("few-files", *copies, preexec_fn=lambda: resource.setrlimit(resource.RLIMIT_NOFILE, (40, 40)))
+assert summary == pack("many-files", *copies) and contents("few-files") == contents("many-files")
 
 check_noise(9, 320, 200)
