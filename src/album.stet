@@ -63,6 +63,15 @@ pub simd fn Album.pixels_of(self, kind: u32) -> Pixels {
   @shelves.pixels_of(@kinds[kind].cell, @kinds[kind].pixels_at)
 }
 
+pub const prefetch_distance = 4
+
+// Starts loading a kind's pixels, for a loop that will need them `prefetch_distance` passes later.
+pub inline fn Album.prefetch(self, kind: u32) {
+  at = @kinds[kind].pixels_at else return
+  pixels = @shelves.get(at)
+  for spot in [0, 21, 42, 63] { pixels.prefetch(spot) }
+}
+
 pub fn Album.color_at(self, kind: u32, spot: Spot) -> Color {
   found = @kinds[kind]
   if found.pixels_at is some(at) { return @shelves.get(at)[spot] }
@@ -154,9 +163,16 @@ pub fn Binder.add(edit self, cutting: Cutting) {
     rows: cutting.rows,
   })
 
+  var previous: (u64, u32)? = none
   for (kind, key) in cutting.cells {
     fresh = u32(@album.kinds.size)
-    known = @by_hash.get_or_insert(key, fresh)
+    known = if previous is some((same, found)) and same == key {
+      found
+    } else {
+      @by_hash.get_or_insert(key, fresh)
+    }
+
+    previous = (key, known)
     if known != fresh and @album.is_same(known, kind, cutting) {
       @album.kind_of.push(known)
     } else {

@@ -172,6 +172,11 @@ fn update_sums(
 
   var cache = DemandCache.new(cells, line_weight)
   for index in start..end {
+    later = index + album.prefetch_distance
+    if later < end and is_stale[state.placement_of(later).tile] {
+      cells.prefetch(cells.kind_of[later])
+    }
+
     placed = state.placement_of(index)
     if is_stale[placed.tile] and not placed.is_flat() {
       wanted = cache.get(cells, cells.kind_of[index], placed.paper, placed.ink)

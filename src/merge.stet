@@ -1,6 +1,7 @@
 // Brings the number of tiles down to the budget, by giving up those that are missed least.
 
 import parallel
+import sorted/numbers
 import ./album { Album, DemandCache }
 import ./demand { Demand }
 import ./machine { TileCount }
@@ -29,6 +30,8 @@ data Offer { tile: Tile, pose: Pose, extra_cost: F32 }
 pub fn Groups.of(cells: Album, line_weight: F32) -> Groups {
   var members = parallel.map(cells.kinds, kind => Member.of(kind.cell.pattern))
   var positions = Map<Tile, u32>(), groups = List<Group>(), pinned = 0
+  positions.reserve(members.size)
+  groups.reserve(members.size)
   for takes_protected in [true, false] {
     for i, kind in cells.kinds {
       if kind.cell.is_flat() or kind.cell.is_protected != takes_protected { continue }
@@ -102,34 +105,45 @@ pub fn Groups.shrink(edit self, cells: Album, budget: TileCount) {
   while @tiles.size > budget { @merge_cheapest(cells, edit others, @tiles.size - budget) }
 }
 
-// The cells of group `from` could show the tile of group `into`, in this pose.
-data Merge { from: u32, into: u32, pose: Pose, extra_cost: F32 }
+// The cells of group `from` could show the tile of group `into`.
+data Merge { from: Size, into: Size }
 
-// Returns a merge for each group that isn't pinned. An offer stands until either tile changes, or
-// the group grows.
-fn Groups.possible_merges(edit self, cells: Album, edit others: Rivals) -> List<Merge> {
+// Sorting by this keeps the order of the positions where the keys are the same.
+fn ranked(key: u32, position: Size) -> u64 { (u64(key) << 32) | u64(position) }
+
+// Brings each unpinned group's offer up to date, and returns their positions, ranked by its cost.
+// An offer stands until either tile changes, or the group grows.
+fn Groups.make_offers(edit self, cells: Album, edit others: Rivals) -> List<u64> {
   others.update(@tiles, @pinned, position => @demand_at(cells, position))
   (tiles, pinned, line_weight) = (@tiles[..], @pinned, @line_weight)
-  edit groups = @groups[pinned..]
-  var merges = List.filled(groups.size, Merge { from: 0, into: 0, pose: Pose {}, extra_cost: 0.0 })
-  parallel.each_index(groups.size, i => {
-    (from, into) = (pinned + i, others.best_for(pinned + i))
-    offer = if groups[i].offer is some(standing) and standing.tile == tiles[into] {
-      standing
-    } else {
-      Offer.of(groups[i].demand(cells, line_weight), tiles[from], tiles[into])
-    }
+  size = 1 + min(tiles.size / 16, 1024)
+  bounds = List.filled_by(
+    1 + (tiles.size - pinned).ceil_div(size),
+    i => min(pinned + i * size, tiles.size),
+  )
+  var ranks = parallel
+    .map_parts(edit @groups, bounds, (number, edit part) => {
+      List.filled_by(part.size, i => {
+        if part.get(i + album.prefetch_distance) is some(later) and later.sum is none {
+          cells.prefetch(later.kind)
+        }
 
-    groups[i].offer = offer
-    merges[i] = Merge {
-      from: u32(from),
-      into: u32(into),
-      pose: offer.pose,
-      extra_cost: offer.extra_cost,
-    }
-  })
+        from = bounds[number] + i
+        other = tiles[others.best_for(from)]
+        offer = if part[i].offer is some(standing) and standing.tile == other {
+          standing
+        } else {
+          Offer.of(part[i].demand(cells, line_weight), tiles[from], other)
+        }
 
-  merges
+        part[i].offer = offer
+        ranked(offer.extra_cost.ordered_bits(), from)
+      })
+    })
+    .flatten()
+
+  numbers.sort_u64s(edit ranks)
+  ranks
 }
 
 fn Offer.of(wanted: Demand, own: Tile, other: Tile) -> Offer {
@@ -143,23 +157,22 @@ const excess_per_merge = 4
 
 // Always makes at least one merge.
 fn Groups.merge_cheapest(edit self, cells: Album, edit others: Rivals, excess: Size) {
-  var merges = @possible_merges(cells, edit others)
-  merges.sort_by_int(merge => merge.extra_cost.ordered_bits())
-
-  var fates = List.filled(@tiles.size, Fate.untouched), chosen = List<Merge>()
+  var fates = List.filled(@tiles.size, Fate.untouched), merges = List<Merge>()
   wanted = excess.ceil_div(excess_per_merge)
-  for merge in merges[..excess] {
-    if chosen.size == wanted { break }
+  for rank in @make_offers(cells, edit others)[..excess] {
+    if merges.size == wanted { break }
+    from = Size(u32.wrap(rank))
+    into = others.best_for(from)
 
     // The cost no longer holds if the group has grown, or the other tile has gone.
-    if fates[merge.from] is not :untouched or fates[merge.into] is :removed { continue }
-    (fates[merge.from], fates[merge.into]) = (:removed, :grown)
-    chosen.push(merge)
+    if fates[from] is not :untouched or fates[into] is :removed { continue }
+    (fates[from], fates[into]) = (:removed, :grown)
+    merges.push(Merge { from, into })
   }
 
   // The sort is stable, so each group takes the others in from the cheapest on.
-  chosen.sort_by_int(merge => merge.into)
-  grown = parallel.map(chosen.chunks_by(merge => merge.into), joining => @grow(cells, joining))
+  merges.sort_by_int(merge => merge.into)
+  grown = parallel.map(merges.chunks_by(merge => merge.into), joining => @grow(cells, joining))
   for (position, pattern, sum) in take grown {
     (@groups[position].sum, @groups[position].offer) = (sum, none)
     if replace(edit @tiles[position], pattern) != pattern { fates[position] = :redrawn }
@@ -171,10 +184,15 @@ fn Groups.merge_cheapest(edit self, cells: Album, edit others: Rivals, excess: S
 }
 
 // Returns the position of the group that these merges go into, with its new tile and demand.
-fn Groups.grow(self, cells: Album, merges: [Merge]) -> (u32, Tile, Box<Demand>) {
+fn Groups.grow(self, cells: Album, merges: [Merge]) -> (Size, Tile, Box<Demand>) {
   position = merges[0].into
+  for merge in merges { cells.prefetch(@groups[merge.from].kind) }
   var sum = @demand_at(cells, position)
-  for merge in merges { sum.add(@demand_at(cells, merge.from), merge.pose) }
+  for merge in merges {
+    offer = @groups[merge.from].offer else panic("a merge comes from an offer")
+    sum.add(@demand_at(cells, merge.from), offer.pose)
+  }
+
   pattern = if position < @pinned { @tiles[position] } else { sum.improve(@tiles[position]) }
   (position, pattern, Box.of(sum))
 }

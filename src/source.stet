@@ -1,8 +1,8 @@
 // The artist's pictures, and the cells that are marked as having to survive.
 
-import ./picture { Picture }
+import ./picture { Color, Picture }
 import ./png { Image }
-import ./tile { Spot, side }
+import ./tile { side }
 
 // `is_protected` has an item for each cell, in rows from the top left.
 pub data Source { picture: Picture, is_protected: List<Bool> }
@@ -40,21 +40,6 @@ pub fn Source.columns(self) -> Int { @picture.width / side }
 
 pub fn Source.rows(self) -> Int { @picture.height / side }
 
-// Returns the x and y of a cell's top left pixel.
-pub fn Source.corner_of(self, cell: Int) -> (Int, Int) {
-  (cell % @columns() * side, cell / @columns() * side)
-}
-
-pub fn Source.pixel_of(self, cell: Int, spot: Spot) -> Int {
-  (left, top) = @corner_of(cell)
-  (top + spot / side) * @picture.width + left + spot % side
-}
-
-// Returns the number of the cell that has the pixel with this number.
-pub fn Source.cell_of(self, pixel: Int) -> Int {
-  pixel / @picture.width / side * @columns() + pixel % @picture.width / side
-}
-
 // Protects each cell in which the mask has a mark. On a transparent layer, that's anything that
 // was painted, even in black. In any other mask, it's whatever isn't black.
 pub fn Source.protect(edit self, mask: Image) {
@@ -62,9 +47,33 @@ pub fn Source.protect(edit self, mask: Image) {
     fail Problem.mask_size(@picture.width, @picture.height)
   }
 
-  is_layer = mask.opacity.any(level => level != 255)
-  for pixel, color in mask.picture.pixels {
-    is_marked = if is_layer { mask.opacity[pixel] != 0 } else { color != picture.black }
-    if is_marked { @is_protected[@cell_of(pixel)] = true }
+  is_layer = least_of(mask.opacity) != 255
+  width = @picture.width
+  var marks = List.filled(width, u8(0))
+  for y in 0..@picture.height {
+    if is_layer {
+      marks.copy_from(mask.opacity.chunk(y, width))
+    } else {
+      mark_colors(mask.picture.pixels.chunk(y, width), edit marks)
+    }
+
+    for column in 0..@columns() {
+      if marks.load_le64(side * column) != 0 {
+        @is_protected[y / side * @columns() + column] = true
+      }
+    }
   }
+}
+
+simd fn least_of(levels: [u8]) -> u8 {
+  var least = u8(255)
+  for level in levels { least = min(least, level) }
+  least
+}
+
+// A mark is zero only for black.
+simd fn mark_colors(pixels: [Color], edit marks: [u8]) {
+  require marks.size == pixels.size
+
+  for x in 0..pixels.size { marks[x] = pixels[x].red | pixels[x].green | pixels[x].blue }
 }

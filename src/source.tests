@@ -22,3 +22,23 @@ test "a mask of another shape is refused" {
   var art = source_of(blank(16, 8))
   expect art.protect(opaque(blank(8, 16))) fails :mask_size(16, 8)
 }
+
+test "a cell is protected if any of its pixels is marked" (
+  marks: List<(u16, Color, u8)>,
+  is_layer: Bool,
+) {
+  var art = source_of(blank(40, 16)), mask = opaque(blank(40, 16)), expected = [false; 10]
+  if is_layer { mask.opacity.fill(0) }
+  for (place, color, level) in marks.first_items(6) {
+    mask.picture.pixels[place % 640] = color
+    if is_layer { mask.opacity[place % 640] = level }
+  }
+
+  for pixel, color in mask.picture.pixels {
+    is_marked = if is_layer { mask.opacity[pixel] != 0 } else { color != black }
+    if is_marked { expected[pixel / 320 * 5 + pixel % 40 / 8] = true }
+  }
+
+  art.protect(mask)
+  expect art.is_protected == expected.list()
+}

@@ -56,7 +56,11 @@ fn Turn.play_part(self, cells: Album, state: Board, edit slots: [Slot], first: S
   if askers.is_empty() { return [] }
   var questions = List<Question>(), errors = List<Shade>(), answers = List<Answer>()
   var chooser = Chooser.new(), chosen = List<Placement>(), choices = List<(Size, Size)>()
-  for i in askers {
+  for turn, i in askers {
+    if askers.get(turn + album.prefetch_distance) is some(later) {
+      cells.prefetch(slots[later].kind)
+    }
+
     edit slot = slots[i]
     present = state.shown[first + i].placement
     question = Question { kind: slot.kind, present, found: slot.found, first_error: errors.size }

@@ -20,7 +20,7 @@ pub data Cell {
 
 pub fn cut(art: Source) -> List<Cell> {
   List.filled_by(art.is_protected.size, index => {
-    (left, top) = art.corner_of(index)
+    (left, top) = corner_of(art, index)
     pixels: [Color; 64] =
       array.filled_by(spot => art.picture.at(left + spot % side, top + spot / side))
     Cell {
@@ -154,4 +154,8 @@ fn most_typical(shades: [Shade; 64], spots: Tile) -> Int {
   }
 
   best
+}
+
+pub fn corner_of(art: Source, cell: Int) -> (Int, Int) {
+  (cell % art.columns() * side, cell / art.columns() * side)
 }

@@ -1,3 +1,4 @@
+import ./cell
 import ./lines
 import ../picture { Color, Picture }
 import ../shade { Shade }
@@ -16,7 +17,7 @@ pub fn assess(art: Source, preview: Picture) -> Damage {
     broken = broken_spots(art, preview, index)
     var changed = 0
     for spot in 0..64 {
-      pixel = art.pixel_of(index, spot)
+      pixel = pixel_of(art, index, spot)
       (painted, drawn) = (art.picture.pixels[pixel], preview.pixels[pixel])
       is_broken = painted != drawn and tile.has_ink(broken, spot)
       changed += Int(painted != drawn)
@@ -39,10 +40,10 @@ pub fn assess(art: Source, preview: Picture) -> Damage {
 
 fn broken_spots(art: Source, preview: Picture, index: Int) -> Tile {
   var broken: Tile = 0
-  (left, top) = art.corner_of(index)
+  (left, top) = cell.corner_of(art, index)
   for crossing in lines.crossings_at(art.picture, left, top) {
-    own = error_at(art, preview, art.pixel_of(index, crossing.spot))
-    other = error_at(art, preview, art.pixel_of(index + crossing.cells_away, crossing.across))
+    own = error_at(art, preview, pixel_of(art, index, crossing.spot))
+    other = error_at(art, preview, pixel_of(art, index + crossing.cells_away, crossing.across))
     if crossing.is_broken(own, other) { broken |= tile.bit_for(crossing.spot) }
   }
 
@@ -62,4 +63,9 @@ fn heat(painted: Color, drawn: Color) -> Color {
 fn backdrop(painted: Color, is_protected: Bool) -> Color {
   level = u8((3 * Int(painted.red) + 6 * Int(painted.green) + Int(painted.blue)) / 25)
   Color { red: level, green: if is_protected { level + 70 } else { level }, blue: level }
+}
+
+fn pixel_of(art: Source, index: Int, spot: tile.Spot) -> Int {
+  (left, top) = cell.corner_of(art, index)
+  (top + spot / 8) * art.picture.width + left + spot % 8
 }
