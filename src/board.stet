@@ -3,10 +3,10 @@
 // A cell's placement only depends on its kind and on the neighbors that its lines lead to. So the
 // cells of one kind that have no such lines go through the same changes, and share a slot.
 
-import ./album { Album }
+import ./album { Album, Page }
 import ./cell { Cell }
 import ./lines { Crossing }
-import ./machine { Placement, TileSet }
+import ./machine { Placement, Screen, TileSet }
 import ./search { Match }
 import ./shade { Shade }
 
@@ -75,6 +75,14 @@ pub fn Shown.change(edit self, placement: Placement, step: Step) {
 pub data Board { tiles: TileSet, shown: List<Shown>, slot_of: List<u32>, step: Step = 0 }
 
 pub fn Board.placement_of(self, index: Size) -> Placement { @shown[@slot_of[index]].placement }
+
+pub fn Board.screen(self, page: Page) -> Screen {
+  Screen {
+    columns: page.columns,
+    rows: page.rows,
+    cells: List.filled_by(page.columns * page.rows, i => @placement_of(page.start + i)),
+  }
+}
 
 // Whether it has changed since the present step last came around.
 pub fn Board.is_new(self, shown: Shown) -> Bool { Int(shown.changed_at) + steps_per_round >= @step }

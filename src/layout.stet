@@ -1,18 +1,18 @@
 // Chooses a tile, a pose and colors for each cell, and then fits the tiles and cells to each other.
 
 import parallel
-import ./album { Album, DemandCache, Page }
+import ./album { Album, DemandCache }
 import ./board { Board, Shown, Slot, Slots }
 import ./cell { Cell }
 import ./demand { Demand }
-import ./machine { Placement, Screen, TileSet, max_tiles }
+import ./machine { Placement, TileSet, max_tiles }
 import ./search { Catalog, Match, no_tile }
 import ./tile { Pose, Tile, canonical }
 import ./turn { Neighbors, Turn }
 
 // `sums` has, for each part of the cells, their combined demand on each tile.
 pub type Layout {
-  pub readonly board: Board,
+  board: Board,
   slots: List<Slot>,
   first_odd: Size,
   line_weight: F32,
@@ -35,13 +35,7 @@ pub fn Layout.of(cells: Album, take tiles: TileSet, line_weight: F32) -> Layout 
   Layout { board: Board { tiles, shown, slot_of }, slots: marked, first_odd, line_weight }
 }
 
-pub fn Layout.screen(self, page: Page) -> Screen {
-  Screen {
-    columns: page.columns,
-    rows: page.rows,
-    cells: List.filled_by(page.columns * page.rows, i => @board.placement_of(page.start + i)),
-  }
-}
+pub fn Layout.into_board(take self) -> Board { take @board }
 
 const refining_rounds = 5
 

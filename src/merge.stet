@@ -31,7 +31,6 @@ pub fn Groups.of(cells: Album, line_weight: F32) -> Groups {
   var members = parallel.map(cells.kinds, kind => Member.of(kind.cell.pattern))
   var positions = Map<Tile, u32>(), groups = List<Group>(), pinned = 0
   positions.reserve(members.size)
-  groups.reserve(members.size)
   for takes_protected in [true, false] {
     for i, kind in cells.kinds {
       if kind.cell.is_flat() or kind.cell.is_protected != takes_protected { continue }

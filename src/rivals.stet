@@ -19,14 +19,16 @@ import ./tile { Tile }
 // new tile too.
 pub type Fate = untouched | grown | redrawn | removed
 
-// `query` and `outline` are only made again when the shortlist is empty.
+// `asks` is none until the group's present demand has been rounded. It's boxed so that its memory
+// is given back as the groups are removed.
 data Entry {
   sketch: TileSketch,
-  query: Query = Query {},
-  outline: QuerySketch = QuerySketch {},
+  asks: Box<Asks>? = none,
   shortlist: Shortlist = Shortlist.new(),
   is_redrawn: Bool = false,
 }
+
+data Asks { query: Query, outline: QuerySketch }
 
 // There's an entry for each group. `order` has their positions, with like tiles together.
 pub type Rivals { entries: List<Entry>, order: List<u32> }
@@ -53,9 +55,9 @@ pub fn Rivals.update(edit self, tiles: [Tile], pinned: Size, demand_of: pure fn(
   }
 
   @entries.parallel_each((position, edit entry) => {
-    if position >= pinned and entry.shortlist.is_empty() {
-      entry.query = Query.of(demand_of(position))
-      entry.outline = QuerySketch.of(entry.query, tiles[position])
+    if position >= pinned and entry.asks is none {
+      query = Query.of(demand_of(position))
+      entry.asks = Box.of(Asks { query, outline: QuerySketch.of(query, tiles[position]) })
     }
   })
 
@@ -72,7 +74,8 @@ fn Rivals.compare(edit self, positions: [u32], blocks: [Block]) {
     var seekers = Seekers {}
     for position in positions.chunk_up_to(task, size) {
       entry = @entries[position]
-      seekers.add(position, entry.query, entry.outline, entry.shortlist)
+      asks = entry.asks else panic("`update` has rounded every demand")
+      seekers.add(position, asks.value.query, asks.value.outline, entry.shortlist)
     }
 
     seekers.scan(blocks, (task * size + seekers.count / 2) * blocks.size / positions.size)
@@ -101,7 +104,7 @@ pub fn Rivals.follow(edit self, fates: [Fate], tiles: [Tile], moves: [u32]) {
         }
         :grown => entry = Entry { sketch: entry.sketch }
         :redrawn => entry = Entry { sketch: TileSketch.of(tiles[first + i]), is_redrawn: true }
-        :removed => {}
+        :removed => entry.asks = none
       }
     }
   })
@@ -109,7 +112,7 @@ pub fn Rivals.follow(edit self, fates: [Fate], tiles: [Tile], moves: [u32]) {
   @order.retain(position => fates[position] is not :removed)
   for edit position in @order { position = moves[position] }
   for position in @order.size..fates.size {
-    if fates[position] is not :removed { @entries[moves[position]] = @entries[position] }
+    if fates[position] is not :removed { @entries.swap(moves[position], position) }
   }
 
   @entries.truncate(@order.size)

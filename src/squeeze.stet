@@ -29,20 +29,29 @@ pub fn squeeze(cells: Album, settings: Settings) -> Squeezed {
 
   refuse_extra_colors(cells)
   line_weight = usual_line_weight * F32(settings.line_weight) / 100.0
-  var groups = Groups.of(cells, line_weight)
-  if groups.pinned > settings.budget { fail Refusal.too_many_patterns(groups.pinned) }
-  patterns = groups.tiles.size
-  groups.shrink(cells, settings.budget)
-
-  // Flat cells can use any tile, but there has to be one.
-  var layout =
-    Layout.of(cells, if groups.tiles.is_empty() { [0] } else { groups.tiles }, line_weight)
-  if patterns > settings.budget { layout.refine(cells, groups.pinned) }
-
-  screens = parallel.map(cells.pages, page => layout.screen(page))
-  squeezed = Squeezed { tiles: layout.board.tiles, screens, patterns }
+  Merged { tiles, pinned, patterns } = merge_patterns(cells, settings.budget, line_weight)
+  var layout = Layout.of(cells, tiles, line_weight)
+  if patterns > settings.budget { layout.refine(cells, pinned) }
+  board = layout.into_board()
+  screens = parallel.map(cells.pages, page => board.screen(page))
+  squeezed = Squeezed { tiles: board.tiles, screens, patterns }
   if not keeps_protected_cells(cells, squeezed) { panic("a protected cell was changed") }
   squeezed
+}
+
+data Merged { tiles: TileSet, pinned: Size, patterns: Size }
+
+fn merge_patterns(cells: Album, budget: TileCount, line_weight: F32) -> Merged {
+  claim if succeeds { result.tiles.size <= budget }
+
+  var groups = Groups.of(cells, line_weight)
+  if groups.pinned > budget { fail Refusal.too_many_patterns(groups.pinned) }
+  patterns = groups.tiles.size
+  groups.shrink(cells, budget)
+
+  // Flat cells can use any tile, but there has to be one.
+  tiles: TileSet = if groups.tiles.is_empty() { [0] } else { copy groups.tiles[..] }
+  Merged { tiles, pinned: groups.pinned, patterns }
 }
 
 fn refuse_extra_colors(cells: Album) {
