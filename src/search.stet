@@ -150,6 +150,37 @@ pub inline fn add_products(edit sums: [i32; lanes], unsigned: [u32; lanes], sign
   }
 }
 
+// This is `add_products` for a row of tiles. Their bytes are at most 4, so the mask changes
+// nothing, but it shows that two products fit in 16 bits.
+inline fn plain_add_row(edit sums: [i32; lanes], row: [u32; lanes], signed: [u32; lanes]) {
+  var small = [u32(0); lanes]
+  for k in 0..lanes { small[k] = row[k] & 0x0707_0707 }
+  add_products(edit sums, small, signed)
+}
+
+// Most processors without AVX-512 lack the instruction for `add_products`. For them, adding the
+// products in pairs takes half as long as widening each one.
+inline fn add_row(edit sums: [i32; lanes], row: [u32; lanes], signed: [u32; lanes]) {
+  claim same as plain_add_row
+
+  if has_avx512() { return plain_add_row(edit sums, row, signed) }
+  var small = [u32(0); lanes], a = [u8(0); 4 * lanes], b = [i8(0); 4 * lanes]
+  for k in 0..lanes { small[k] = row[k] & 0x0707_0707 }
+  for k in 0..4 * lanes { a[k] = u8.wrap(small[k / 4] >> (8 * (k % 4))) }
+  for k in 0..4 * lanes { b[k] = i8.wrap(signed[k / 4] >> (8 * (k % 4))) }
+
+  // The clamp never takes effect, but it makes this the single instruction pmaddubsw.
+  var pairs = [i16(0); 2 * lanes]
+  for k in 0..2 * lanes {
+    pair = i32(a[2 * k]) * i32(b[2 * k]) + i32(a[2 * k + 1]) * i32(b[2 * k + 1])
+    pairs[k] = i16(pair.clamp(-32_768, 32_767))
+  }
+
+  for k in 0..lanes {
+    sums[k] = sums[k] +% (i32(pairs[2 * k]) + i32(pairs[2 * k + 1]))
+  }
+}
+
 inline fn repeat_halves(word: u64) -> [u32; lanes] {
   words = [word; lanes / 2]
   var halves = [u32(0); lanes]
@@ -172,8 +203,8 @@ pub inline fn Query.parts(self, rows: Rows) -> [Pairs; 2] {
 
     for y in 0..4 {
       words = repeat_halves(@words[4 * pair + y])
-      add_products(edit first, rows[8 * pair + 2 * y], words)
-      add_products(edit second, rows[8 * pair + 2 * y + 1], words)
+      add_row(edit first, rows[8 * pair + 2 * y], words)
+      add_row(edit second, rows[8 * pair + 2 * y + 1], words)
     }
 
     // A part is 16 products of at most 2 * 127, so the clamp never takes effect. It makes this the
