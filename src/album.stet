@@ -88,10 +88,14 @@ pub simd fn Album.source(self, page: Page) -> Source {
   simd512.enable()
 
   kinds = @kind_of[page.start..page.end()]
-  Source {
-    picture: picture.from_cells(page.columns, page.rows, i => @pixels_of(kinds[i])),
-    is_protected: kinds.map(kind => @kinds[kind].cell.is_protected),
+  var painted = picture.all_black(side * page.columns, side * page.rows)
+  for row in 0..page.rows {
+    for column in 0..page.columns {
+      painted.set_cell(side * column, side * row, @pixels_of(kinds[row * page.columns + column]))
+    }
   }
+
+  Source { picture: painted, is_protected: kinds.map(kind => @kinds[kind].cell.is_protected) }
 }
 
 pub fn Album.crossings(self, page: Page) -> List<Crossings> {

@@ -61,7 +61,7 @@ test "each turn lowers the cost or leaves it, and invents no color" (
   tiles: [Tile; 2],
   minds_lines: Bool,
 ) {
-  cells = album_of(pixels.map(one => source_of(picture.from_cells(1, 1, _ => one))))
+  cells = album_of(pixels.map(one => source_of(picture.paint(8, 8, (x, y) => one[8 * y + x]))))
   var layout = Layout.of(cells, copy tiles[..], F32(Int(minds_lines)))
   for edit slot in layout.slots { slot.is_exact = false }
   var cost = layout.total_cost(cells)

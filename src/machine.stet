@@ -46,5 +46,12 @@ pub simd fn Screen.draw(self, tiles: [Tile]) -> Picture {
   require every cell in @cells { cell.tile < tiles.size }
 
   simd512.enable()
-  picture.from_cells(@columns, @rows, index => @cells[index].pixels(tiles))
+  var drawn = picture.all_black(8 * @columns, 8 * @rows)
+  for row in 0..@rows {
+    for column in 0..@columns {
+      drawn.set_cell(8 * column, 8 * row, @cells[row * @columns + column].pixels(tiles))
+    }
+  }
+
+  drawn
 }

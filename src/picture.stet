@@ -43,21 +43,15 @@ pub inline fn Picture.cell_at(self, left: Size, top: Size) -> Pixels {
   pixels
 }
 
-// `cell_at` is given each cell's number, in rows from the top left.
-pub inline fn from_cells(columns: Size, rows: Size, cell_at: fn(Size) -> Pixels) -> Picture {
-  (width, height) = (8 * columns, 8 * rows)
-  var pixels = List.filled(width * height, black)
-  for row in 0..rows {
-    for column in 0..columns {
-      cell = cell_at(row * columns + column)
-      for y in 0..8 {
-        start = (8 * row + y) * width + 8 * column
-        pixels[start..start + 8].copy_from(cell[8 * y..8 * y + 8])
-      }
-    }
+pub inline fn Picture.set_cell(edit self, left: Size, top: Size, cell: Pixels) {
+  for y in 0..8 {
+    start = (top + y) * @width + left
+    @pixels[start..start + 8].copy_from(cell[8 * y..8 * y + 8])
   }
+}
 
-  Picture { width, height, pixels }
+pub fn all_black(width: Length, height: Length) -> Picture {
+  Picture { width, height, pixels: List.filled(width * height, black) }
 }
 
 // Returns the pixels of a cell that shows a pattern.
