@@ -1,4 +1,8 @@
 import ./picture { Color, Picture, gray }
+import ./plain/cell as plain_cell
+import ./plain/layout as plain_layout
+import ./plain/merge as plain_merge
+import ./png
 import ./source { Source }
 import ./samples { Stamp, album_of, picture_of, random_patterns, source_of, strip_of }
 import ./tile
@@ -125,4 +129,28 @@ test "the last check notices one wrong pixel, if it's protected" {
   squeezed = squeeze(album_of([source_of(strip_of([5, 6]))]), Settings {})
   expect keeps_protected_cells(album_of([source_of(strip_of([5, 7]), [0])]), squeezed)
   expect not keeps_protected_cells(album_of([source_of(strip_of([5, 7]), [1])]), squeezed)
+}
+
+const title_png: [u8] = embed "../demo/title.png"
+const wires_png: [u8] = embed "../demo/wires.png"
+const spheres_png: [u8] = embed "../demo/spheres.png"
+
+test "the middles of the demo's pictures get the plain version's tiles and placements" {
+  set_time_limit(120s)
+  sources = [png.decode(title_png), png.decode(wires_png), png.decode(spheres_png)].map(image => {
+    source_of(picture.paint(96, 64, (x, y) => image.picture.at(112 + x, 64 + y)))
+  })
+
+  cells = sources.flat_map(art => plain_cell.cut(art))
+  budget = 24
+  var groups = plain_merge.Groups.of(cells, usual_line_weight)
+  patterns = groups.tiles.size
+  groups.shrink(budget)
+  var layout = plain_layout.Layout.of(cells, groups.tiles, usual_line_weight)
+  layout.refine(cells, pinned: 0)
+
+  squeezed = squeeze(album_of(sources), Settings { budget })
+  expect squeezed.patterns == patterns and patterns > 4 * budget
+  expect squeezed.tiles == layout.tiles
+  expect squeezed.screens.flat_map(screen => screen.cells) == layout.placements
 }
