@@ -1,7 +1,6 @@
 // How noticeable a whole drawing of a cell is, for sixteen cells at a time. Unlike a demand, this
 // can compare drawings that have different colors.
 
-import hint
 import cpu/simd512
 import ./demand { blur_taps, sharpness, tone_weight }
 import ./lines
@@ -83,7 +82,6 @@ inline fn Appraiser.breaks(self, neighbors: Neighbors) -> Row {
 // order.
 simd fn cost_of_errors(errors: [Row; 64], edit across: [Row; 64]) -> Row {
   simd512.enable()
-  hint.no_inline()
 
   var sums = [[F32(0); lanes]; side]
   for y in 0..side {

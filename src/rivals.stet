@@ -4,7 +4,6 @@
 // Each group remembers its best few rivals, so after a round of merges, most only have to be
 // compared with the tiles that changed.
 
-import hint
 import masks
 import parallel
 import cpu/simd512
@@ -238,7 +237,6 @@ const most_finds = 32
 
 simd fn Seekers.offer(edit self, finds: [Find], blocks: [Block]) {
   simd512.enable()
-  hint.no_inline()
 
   for find in finds {
     var known = @shortlists[find.seat], cheap = u64(find.cheap)
@@ -280,7 +278,6 @@ inline fn take_each(edit marks: [u16; seekers_per_task], visit: fn(Seat)) {
 // any.
 simd fn Seekers.compare_sketches(self, block: Block, edit near: Seats) -> Bool {
   simd512.enable()
-  hint.no_inline()
 
   var any_bits = u64(0)
   for word in 0..@count.ceil_div(64) {
@@ -320,7 +317,6 @@ simd fn Seekers.compare_parts(
   edit hopes: [u16; seekers_per_task],
 ) {
   simd512.enable()
-  hint.no_inline()
 
   (rows, energies) = (copy folded, copy block.energy_levels)
   for word in 0..@count.ceil_div(64) {
