@@ -27,6 +27,7 @@
 - A cell of two colors is exact whenever the set has its pattern, even if it isn't protected.
 - The set always has at least one tile, and isn't padded to the budget.
 - The same inputs in the same order give the same files, on any number of cores.
-- Each output replaces its old file whole, but one at a time, and other files in the folder are left
-  alone. After an interrupted run, run it again. `draw` refuses a map that was made for other tiles.
+- Each output replaces its old file whole, but not all at once and in no set order, and other files
+  in the folder are left alone. After a failed or interrupted run, run it again. `draw` refuses a map
+  that was made for other tiles.
 - A refusal lists the first eight protected cells that have too many colors, by their top left pixels.

@@ -30,18 +30,29 @@ need more tiles than the budget. It exits with 2 for a bad option or input, and 
 | NAME.damage.png | Unchanged pixels are gray, or green in a protected cell. Changed ones run from dark red (slightly) to yellow (completely), and are cyan where they break a line at a tile's edge. |
 
 ## How it works
-1. Each cell gets two colors and a pattern (src/cell.stet). Patterns that differ only by flips or
-   swapped colors share a tile. If those fit the budget, that's all.
-2. Every pattern is compared with every other, in all eight poses at once (src/search.stet), and the
-   least noticeable differences are merged. That's repeated until the tiles fit (src/merge.stet).
-   Errors count for more in clumps (src/demand.stet), in sparse or bold cells, and where a line
-   crosses a tile's edge (src/lines.stet).
+1. Each cell gets two colors and a pattern (src/cell.stet), and cells that are alike are stored once
+   (src/album.stet). Patterns that differ only by flips or swapped colors share a tile. If those fit
+   the budget, that's all.
+2. Every pattern is compared with every other (src/rivals.stet): first by a sketch of four bytes
+   (src/sketch.stet), and then, if it could still win, in all eight poses at once (src/search.stet).
+   The least noticeable differences are merged, and that's repeated until the tiles fit
+   (src/merge.stet). Errors count for more in clumps (src/demand.stet), in sparse or bold cells, and
+   where a line crosses a tile's edge (src/lines.stet).
 3. Cells and tiles are then fitted to each other for a few rounds, and lines move to meet their
-   neighbors (src/layout.stet).
+   neighbors (src/layout.stet). A round only revisits the cells that a change could affect
+   (src/turn.stet).
 
-The time grows with the square of the number of different patterns. On four cores with AVX-512, 320x200
-screens of pure noise take 0.5 s for 30, 2.5 s for 100, and 50 s for 500 (slow/largest.py). With
-AVX2 alone, 100 take about 4 s.
+src/plain/ has the same method written plainly, without the vectors and the shortcuts. It's the
+easier one to read, and the tests require the same answers from both.
+
+The time grows with the square of the number of different patterns. These are for 320x200 screens on
+four cores:
+
+| Job | Patterns | With AVX-512 | AVX2 alone | Memory |
+|-|-|-|-|-|
+| A whole demo of 600 screens (slow/whole_demo.py) | 103,000 | 1.4 s | 2.5 s | 90 MB |
+| 100 screens of pure noise | 100,000 | 2.5 s | 6.5 s | 75 MB |
+| 500 of them (slow/largest.py) | 500,000 | 55 s | | 320 MB |
 
 ## What's proved, checked and tested
 **Proved:**
@@ -52,9 +63,12 @@ AVX2 alone, 100 take about 4 s.
 - A map's eight bytes for a cell read back as the same tile, flips and colors. Whole files are only
   tested.
 - Flipping a tile moves each pixel to its mirror position.
+- The one step of the search that's written differently for processors without AVX-512 gives the same
+  sums.
 
 **Checked on every run,** before anything is written: each protected cell is drawn exactly as it was
-painted. Finding those cells from a mask is only tested.
+painted. Finding those cells from a mask, and copying their pixels out of the picture, are only
+tested.
 
 **Only tested:**
 - Pictures that fit come through unchanged, and a job is only refused if its protected cells can't be
@@ -62,6 +76,8 @@ painted. Finding those cells from a mask is only tested.
 - Drawing a written map gives its preview. Previews are drawn from the bytes that are written, and
   test/rules.py compares them with a separate renderer's.
 - The damage map marks exactly the pixels that changed, and inputs are never overwritten.
-- The vector search agrees with a plain one, to within its 8-bit rounding.
+- The fast code gives exactly the plain version's colors, tiles, placements and damage maps. In
+  particular, a sketch never rules out the best tile.
+- The search finds the cheapest tile, to within its 8-bit rounding.
 - Reading PNG files, and how good the pictures look. The merging is greedy, so the set may not be the
   best possible.
