@@ -2,6 +2,8 @@
 
 must not panic
 
+part proofs/tile
+
 pub const side = 8
 
 // A pixel's place in a tile or a cell, counted along the rows from the top left.
@@ -30,15 +32,23 @@ pub fn Flip.source_of(self, spot: Spot) -> Spot {
   spot ^ (if @horizontal { 7 } else { 0 }) ^ (if @vertical { 56 } else { 0 })
 }
 
-fn mirror(tile: Tile) -> Tile { tile.reverse_bits().swap_bytes() }
+fn mirror(tile: Tile) -> Tile {
+  claim result == mirrored(tile)
 
-fn turn_over(tile: Tile) -> Tile { tile.swap_bytes() }
+  tile.reverse_bits().swap_bytes()
+}
+
+fn turn_over(tile: Tile) -> Tile {
+  claim result == turned(tile)
+
+  tile.swap_bytes()
+}
 
 pub fn Flip.apply(self, tile: Tile) -> Tile {
   claim every spot in 0..64 { has_ink(result, spot) == has_ink(tile, @source_of(spot)) } by bits
 
-  mirrored = if @horizontal { mirror(tile) } else { tile }
-  if @vertical { turn_over(mirrored) } else { mirrored }
+  across = if @horizontal { mirror(tile) } else { tile }
+  if @vertical { turn_over(across) } else { across }
 }
 
 // One of the eight ways to show a tile. The machine inverts one by swapping the cell's colors.
@@ -59,20 +69,60 @@ pub fn Pose.apply(self, tile: Tile) -> Tile {
   if @is_inverted { ~flipped } else { flipped }
 }
 
+// One of the eight poses of `tile` looks like `pattern`.
+pub spec fn can_show(tile: Tile, pattern: Tile) -> Bool {
+  any pose: Pose { pose.apply(tile) == pattern }
+}
+
 // Returns the tile that stands for all the poses of this one.
 pub fn canonical(tile: Tile) -> Tile {
-  var least = tile
-  for flip in flips {
-    flipped = flip.apply(tile)
-    least = min(least, min(flipped, ~flipped))
-  }
+  claim result == shape_of(tile)
 
-  least
+  across = mirror(tile)
+  min(
+    min(lesser_way(tile), lesser_way(across)),
+    min(lesser_way(turn_over(tile)), lesser_way(turn_over(across))),
+  )
+}
+
+fn lesser_way(tile: Tile) -> Tile { min(tile, ~tile) }
+
+// The least of a tile's eight poses.
+pub spec fn shape_of(tile: Tile) -> Tile {
+  opaque
+  least_of(tile, mirrored(tile), turned(tile), turned(mirrored(tile)))
 }
 
 // Returns a pose in which `tile` looks like `pattern`, if there is one.
 pub fn find_pose(tile: Tile, pattern: Tile) -> Pose? {
   claim if result is some(pose) { pose.apply(tile) == pattern }
+  claim if shape_of(tile) == shape_of(pattern) { result is not none }
 
+  proof if shape_of(tile) == shape_of(pattern) { one_shape_has_a_pose(tile, pattern) }
   poses.first_where(pose => pose.apply(tile) == pattern)
+}
+
+// All the poses of a pattern count as one tile.
+pub proof fn poses_count_as_one(tile: Tile, pose: Pose) {
+  claim shape_of(pose.apply(tile)) == shape_of(tile)
+
+  first = if pose.flip.horizontal { mirrored(tile) } else { tile }
+  second = if pose.flip.vertical { turned(first) } else { first }
+  third = if pose.is_inverted { inverted(second) } else { second }
+  each_step_keeps_shape(tile)
+  each_step_keeps_shape(first)
+  each_step_keeps_shape(second)
+  prove shape_of(third) == shape_of(tile)
+  prove pose.apply(tile) == third by {
+    cases pose.flip.horizontal, pose.flip.vertical, pose.is_inverted
+  }
+}
+
+pub proof fn shape_has_its_own_shape(tile: Tile) {
+  claim shape_of(shape_of(tile)) == shape_of(tile)
+
+  shape_is_a_pose(tile)
+  if poses.first_where(pose => pose.apply(tile) == shape_of(tile)) is some(pose) {
+    poses_count_as_one(tile, pose)
+  }
 }
