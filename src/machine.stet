@@ -16,6 +16,13 @@ pub const blank = Placement { tile: 0, flip: Flip {}, paper: picture.black, ink:
 
 pub fn Placement.is_flat(self) -> Bool { @paper == @ink }
 
+// What the machine shows at one spot of a cell, as README.md describes it.
+pub spec fn Placement.shows(self, tiles: [Tile], spot: Spot) -> Color {
+  x = if @flip.horizontal { 7 - spot % 8 } else { spot % 8 }
+  y = if @flip.vertical { 7 - spot / 8 } else { spot / 8 }
+  if tile.has_ink(tiles.get(@tile) else 0, 8 * y + x) { @ink } else { @paper }
+}
+
 // Returns where the cell has ink.
 pub fn Placement.pattern(self, tiles: [Tile]) -> Tile {
   require @tile < tiles.size
@@ -31,6 +38,7 @@ pub fn Placement.color_at(self, tiles: [Tile], spot: Spot) -> Color {
 
 pub inline fn Placement.pixels(self, tiles: [Tile]) -> Pixels {
   require @tile < tiles.size
+  claim every spot in 0..64 { result[spot] == @shows(tiles, spot) }
 
   picture.stamp(@pattern(tiles), @paper, @ink)
 }
@@ -42,13 +50,34 @@ pub type CellCount = Int where 1 <= it < 1 << 28
 pub data Screen { columns: CellCount, rows: CellCount, cells: List<Placement> }
   where cells.size == columns * rows
 
+// What the machine shows at one pixel of a screen.
+pub spec fn Screen.shows(self, tiles: [Tile], x: Size, y: Size) -> Color {
+  (@cells.get(y / 8 * @columns + x / 8) else blank).shows(tiles, tile.spot_at(x, y))
+}
+
 pub simd fn Screen.draw(self, tiles: [Tile]) -> Picture {
   require every cell in @cells { cell.tile < tiles.size }
+  claim result.width == 8 * @columns and result.height == 8 * @rows
+  claim every y in 0..result.height {
+    every x in 0..result.width { result.pixel(x, y) == @shows(tiles, x, y) }
+  }
 
   simd512.enable()
   var drawn = picture.all_black(8 * @columns, 8 * @rows)
   for row in 0..@rows {
+    invariant drawn.width == 8 * @columns and drawn.height == 8 * @rows
+    invariant every y in 0..8 * row {
+      every x in 0..drawn.width { drawn.pixel(x, y) == @shows(tiles, x, y) }
+    }
+
     for column in 0..@columns {
+      invariant drawn.width == 8 * @columns and drawn.height == 8 * @rows
+      invariant every y in 0..8 * row + 8 {
+        every x in 0..drawn.width {
+          if y < 8 * row or x < 8 * column { drawn.pixel(x, y) == @shows(tiles, x, y) }
+        }
+      }
+
       drawn.set_cell(8 * column, 8 * row, @cells[row * @columns + column].pixels(tiles))
     }
   }

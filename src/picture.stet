@@ -1,6 +1,6 @@
 // Pictures in memory.
 
-import ./tile { Tile }
+import ./tile { Spot, Tile, has_ink }
 
 pub data Color { red: u8, green: u8, blue: u8 }
 
@@ -32,10 +32,20 @@ pub fn Picture.at(self, x: Int, y: Int) -> Color {
   @pixels[y * @width + x]
 }
 
+// The pixel at x and y, for claims. It's black outside the picture.
+pub spec fn Picture.pixel(self, x: Int, y: Int) -> Color {
+  if 0 <= x < @width and 0 <= y < @height { @pixels[y * @width + x] } else { black }
+}
+
 // Returns the pixels of the cell whose top left one is at `left` and `top`.
 pub inline fn Picture.cell_at(self, left: Size, top: Size) -> Pixels {
+  require left + 8 <= @width, top + 8 <= @height
+  claim every spot in 0..64 { result[spot] == @pixel(left + spot % 8, top + spot / 8) }
+
   var pixels = [black; 64]
   for y in 0..8 {
+    invariant every spot in 0..8 * y { pixels[spot] == @pixel(left + spot % 8, top + spot / 8) }
+
     start = (top + y) * @width + left
     pixels[8 * y..8 * y + 8].copy_from(@pixels[start..start + 8])
   }
@@ -44,7 +54,32 @@ pub inline fn Picture.cell_at(self, left: Size, top: Size) -> Pixels {
 }
 
 pub inline fn Picture.set_cell(edit self, left: Size, top: Size, cell: Pixels) {
+  require left + 8 <= @width, top + 8 <= @height
+  claim @width == old @width and @height == old @height
+  claim every y in 0..@height {
+    every x in 0..@width {
+      @pixel(x, y)
+        == if left <= x < left + 8 and top <= y < top + 8 {
+          cell[8 * (y - top) + x - left]
+        } else {
+          (old self).pixel(x, y)
+        }
+    }
+  }
+
   for y in 0..8 {
+    invariant @width == old @width and @height == old @height
+    invariant every row in 0..@height {
+      every x in 0..@width {
+        @pixel(x, row)
+          == if left <= x < left + 8 and top <= row < top + y {
+            cell[8 * (row - top) + x - left]
+          } else {
+            (old self).pixel(x, row)
+          }
+      }
+    }
+
     start = (top + y) * @width + left
     @pixels[start..start + 8].copy_from(cell[8 * y..8 * y + 8])
   }
@@ -56,6 +91,10 @@ pub fn all_black(width: Length, height: Length) -> Picture {
 
 // Returns the pixels of a cell that shows a pattern.
 pub inline fn stamp(pattern: Tile, paper: Color, ink: Color) -> Pixels {
+  claim every spot in 0..64 {
+    result[spot] == if has_ink(pattern, spot) { ink } else { paper }
+  }
+
   bits = pattern.reverse_bits()
   var packed = [u32(0); 64], pixels = [black; 64]
   for k in 0..64 {
