@@ -22,8 +22,29 @@ pub data Cell {
   crossings: Crossings = Crossings {},
 }
 
+pub spec fn has_three_colors(pixels: Pixels) -> Bool {
+  any a in 0..64 {
+    any b in 0..64 {
+      pixels[a] != pixels[0] and pixels[b] != pixels[0] and pixels[a] != pixels[b]
+    }
+  }
+}
+
+// The cell's pattern and colors give exactly these pixels, unless there are more than two colors.
+// It's only flat if they're all the same.
+pub spec fn Cell.is_cut_from(self, pixels: Pixels) -> Bool {
+  if @has_extra_colors { return has_three_colors(pixels) }
+  (every spot in 0..64 {
+    pixels[spot] == if tile.has_ink(@pattern, spot) { @ink } else { @paper }
+  })
+    and pixels[0] == @paper
+    and if @paper == @ink { @typical == @paper } else { pixels.has(@ink) }
+}
+
 // If the cell has extra colors, its pattern and colors mean nothing until `choose_colors`.
 pub inline fn Cell.of(pixels: Pixels) -> Cell {
+  claim result.is_cut_from(pixels)
+
   paper = pixels[0]
   inked = ~spots_of(paper, pixels)
   ink = if inked == 0 { paper } else { pixels[masks.first_set_bit(inked)] }
@@ -33,16 +54,33 @@ pub inline fn Cell.of(pixels: Pixels) -> Cell {
 
 // The lowest bit is the first spot.
 inline fn spots_of(color: Color, pixels: Pixels) -> u64 {
+  claim every spot in 0..64 { has_bit(result, spot) == (pixels[spot] == color) }
+
   masks.bitmask_x64(spot => {
     pixel = pixels[spot]
     (pixel.red == color.red) & (pixel.green == color.green) & (pixel.blue == color.blue)
   })
 }
 
+// The two are the same, but for what's a matter of taste.
+pub spec fn Cell.is_recoloring_of(self, cut: Cell) -> Bool {
+  if cut.has_extra_colors {
+    self == Cell { ..cut, pattern: @pattern, paper: @paper, ink: @ink, typical: @typical }
+  } else if cut.paper == cut.ink {
+    self == cut
+  } else {
+    self == Cell { ..cut, typical: @typical }
+  }
+}
+
 // `pixels_of` is given a cell and its position.
 pub fn choose_colors(edit cells: [Cell], pixels_of: fn(Cell, Int) -> Pixels) {
+  claim every i in 0..cells.size { cells[i].is_recoloring_of((old cells)[i]) }
+
   var stacked = Stack.new(), pixels = [[picture.black; 64]; lanes]
   for first in 0..cells.size by lanes {
+    invariant every i in 0..cells.size { cells[i].is_recoloring_of((old cells)[i]) }
+
     edit batch = cells[first..min(first + lanes, cells.size)]
     for lane in 0..lanes {
       member = min(lane, batch.size - 1)
@@ -51,10 +89,18 @@ pub fn choose_colors(edit cells: [Cell], pixels_of: fn(Cell, Int) -> Pixels) {
 
     stacked.load(pixels)
     typical = stacked.typical_colors()
-    for lane in 0..batch.size { batch[lane].typical = Color.of_packed(typical[lane]) }
+    for lane in 0..batch.size {
+      invariant every i in 0..batch.size { batch[i].is_recoloring_of((old cells)[first + i]) }
+
+      edit one = batch[lane]
+      if one.has_extra_colors or not one.is_flat() { one.typical = Color.of_packed(typical[lane]) }
+    }
+
     if not batch.any(one => one.has_extra_colors) { continue }
     split = stacked.split()
     for lane in 0..batch.size {
+      invariant every i in 0..batch.size { batch[i].is_recoloring_of((old cells)[first + i]) }
+
       edit one = batch[lane]
       if one.has_extra_colors {
         one.pattern = split.pattern(lane)

@@ -1,6 +1,6 @@
 // The artist's pictures, and the cells that are marked as having to survive.
 
-import ./picture { Color, Picture }
+import ./picture { Color, Picture, Pixels }
 import ./png { Image }
 import ./tile { side }
 
@@ -24,6 +24,15 @@ pub fn Problem.message(self) -> Text {
 }
 
 pub fn Source.of(take image: Image) -> Source {
+  claim if succeeds {
+    result.picture == image.picture and not result.is_protected.has(true)
+  }
+
+  claim succeeds
+    == (image.picture.width % 8 == 0
+      and image.picture.height % 8 == 0
+      and every level in image.opacity { level == 255 })
+
   (width, height) = (image.picture.width, image.picture.height)
   if width % side != 0 or height % side != 0 { fail Problem.partial_cells(width, height) }
   if image.opacity.find_where(level => level != 255) is some(at) {
@@ -40,32 +49,85 @@ pub fn Source.columns(self) -> Int { @picture.width / side }
 
 pub fn Source.rows(self) -> Int { @picture.height / side }
 
-// Protects each cell in which the mask has a mark. On a transparent layer, that's anything that
-// was painted, even in black. In any other mask, it's whatever isn't black.
+// On a transparent layer, a mark is anything that was painted, even in black. In any other mask,
+// it's whatever isn't black.
+pub spec fn is_marked(mask: Image, x: Int, y: Int) -> Bool {
+  if mask.opacity.all(level => level == 255) { return mask.picture.pixel(x, y) != picture.black }
+  (mask.opacity.get(y * mask.picture.width + x) else 0) != 0
+}
+
+// One of the eight pixels that a column of cells has in row y is marked.
+spec fn marks_row(mask: Image, column: Int, y: Int) -> Bool {
+  any x in 8 * column..8 * column + 8 { is_marked(mask, x, y) }
+}
+
+// The cell has a mark in one of the rows of pixels above `end`.
+spec fn marks_cell_above(mask: Image, column: Int, row: Int, end: Int) -> Bool {
+  any y in 8 * row..min(8 * row + 8, end) { marks_row(mask, column, y) }
+}
+
+pub spec fn marks_cell(mask: Image, cell: Int) -> Bool {
+  columns = max(mask.picture.width / 8, 1)
+  any y in 8 * (cell / columns)..8 * (cell / columns) + 8 { marks_row(mask, cell % columns, y) }
+}
+
+// Protects each cell in which the mask has a mark, and no other.
 pub fn Source.protect(edit self, mask: Image) {
+  claim @picture == old @picture
+  claim succeeds
+    == (mask.picture.width == @picture.width and mask.picture.height == @picture.height)
+  claim if succeeds {
+    every cell in 0..@is_protected.size {
+      @is_protected[cell] == ((old @is_protected)[cell] or marks_cell(mask, cell))
+    }
+  }
+
   if mask.picture.width != @picture.width or mask.picture.height != @picture.height {
     fail Problem.mask_size(@picture.width, @picture.height)
   }
 
   is_layer = least_of(mask.opacity) != 255
-  width = @picture.width
+  (width, columns) = (@picture.width, @columns())
   var marks = List.filled(width, u8(0))
   for y in 0..@picture.height {
+    invariant @picture == old @picture and marks.size == width
+    invariant every cell in 0..@is_protected.size {
+      @is_protected[cell]
+        == ((old @is_protected)[cell] or marks_cell_above(mask, cell % columns, cell / columns, y))
+    }
+
     if is_layer {
       marks.copy_from(mask.opacity.chunk(y, width))
     } else {
       mark_colors(mask.picture.pixels.chunk(y, width), edit marks)
     }
 
-    for column in 0..@columns() {
-      if marks.load_le64(side * column) != 0 {
-        @is_protected[y / side * @columns() + column] = true
-      }
+    prove every x in 0..width { (marks[x] != 0) == is_marked(mask, x, y) }
+    spec before = @is_protected
+    protect_marked(marks, edit @is_protected.chunk(y / side, columns))
+    prove every cell in 0..@is_protected.size {
+      @is_protected[cell]
+        == (before[cell] or (cell / columns == y / 8 and marks_row(mask, cell % columns, y)))
     }
   }
 }
 
+// `marks` is one row of pixels, and `is_protected` is the row of cells that it's in.
+inline fn protect_marked(marks: [u8], edit is_protected: [Bool]) {
+  require marks.size == side * is_protected.size
+  claim every column in 0..is_protected.size {
+    is_protected[column]
+      == ((old is_protected)[column] or any x in 8 * column..8 * column + 8 { marks[x] != 0 })
+  }
+
+  for column in 0..is_protected.size {
+    if marks.load_le64(side * column) != 0 { is_protected[column] = true }
+  }
+}
+
 simd fn least_of(levels: [u8]) -> u8 {
+  claim (result == 255) == levels.all(level => level == 255)
+
   var least = u8(255)
   for level in levels { least = min(least, level) }
   least
@@ -74,6 +136,7 @@ simd fn least_of(levels: [u8]) -> u8 {
 // A mark is zero only for black.
 simd fn mark_colors(pixels: [Color], edit marks: [u8]) {
   require marks.size == pixels.size
+  claim every x in 0..pixels.size { (marks[x] == 0) == (pixels[x] == picture.black) }
 
   for x in 0..pixels.size { marks[x] = pixels[x].red | pixels[x].green | pixels[x].blue }
 }
