@@ -8,7 +8,7 @@ test "pictures and their marks come back out as they went in" (
 ) {
   sources = seeds.map(seed => source_of(sketchy_source(colors, seed % 4).picture, [protected % 12]))
   all = album_of(sources)
-  expect all.pages.map(page => all.source(page)) == sources
+  expect List.filled_by(all.pages.size, number => all.source(number)) == sources
   for i, page in all.pages {
     expect all.crossings(page) == lines.crossings_in(sources[i].picture)
   }
@@ -27,7 +27,7 @@ test "cells that only have the same hash are kept apart" {
   for edit entry in cutting.cells { entry.1 = 7 }
   binder.add(cutting)
   all = binder.finish()
-  expect all.source(all.pages[0]) == art
+  expect all.source(0) == art
 }
 
 test "stored pixels go on to a second shelf" {

@@ -40,7 +40,7 @@ pub fn Outputs.of_tiles(squeezed: Squeezed) -> Outputs {
 }
 
 pub fn Outputs.of_screen(name: Str, cells: Album, squeezed: Squeezed, number: Size) -> Outputs {
-  art = cells.source(cells.pages[number])
+  art = cells.source(number)
   [map_name, preview_name, damage_name] = screen_files(name)
   map_file = formats.encode_map(squeezed.screens[number], squeezed.tiles)
   preview = draw_files(formats.encode_tiles(squeezed.tiles), map_file)

@@ -119,3 +119,16 @@ pub fn paint(width: Length, height: Length, color_at: fn(Int, Int) -> Color) -> 
 
   Picture { width, height, pixels }
 }
+
+pub proof fn same_pixels_are_one_picture(a: Picture, b: Picture) {
+  require a.width == b.width, a.height == b.height
+  require every y in 0..a.height {
+    every x in 0..a.width { a.pixel(x, y) == b.pixel(x, y) }
+  }
+
+  claim a == b
+
+  prove every at in 0..a.pixels.size { a.pixels[at] == b.pixels[at] } by {
+    prove a.pixel(at % a.width, at / a.width) == b.pixel(at % a.width, at / a.width)
+  }
+}

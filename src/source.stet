@@ -140,3 +140,30 @@ simd fn mark_colors(pixels: [Color], edit marks: [u8]) {
 
   for x in 0..pixels.size { marks[x] = pixels[x].red | pixels[x].green | pixels[x].blue }
 }
+
+// The pixels of a cell, which are numbered in rows from the top left.
+pub spec fn Source.pixels_of(self, cell: Int) -> Pixels {
+  opaque
+
+  claim every spot in 0..64 {
+    result[spot]
+      == @picture.pixel(8 * (cell % @columns()) + spot % 8, 8 * (cell / @columns()) + spot / 8)
+  }
+
+  var pixels = [picture.black; 64]
+  for spot in 0..64 {
+    pixels[spot] =
+      @picture.pixel(8 * (cell % @columns()) + spot % 8, 8 * (cell / @columns()) + spot / 8)
+  }
+
+  pixels
+}
+
+// The number of the cell that a pixel is in.
+pub spec fn Source.cell_of(self, x: Int, y: Int) -> Int { y / 8 * @columns() + x / 8 }
+
+pub proof fn pixel_is_in_its_cell(art: Source, x: Size, y: Size) {
+  require x < art.picture.width, y < art.picture.height
+  claim 0 <= art.cell_of(x, y) < art.is_protected.size
+  claim art.pixels_of(art.cell_of(x, y))[tile.spot_at(x, y)] == art.picture.pixel(x, y)
+}
