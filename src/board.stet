@@ -25,38 +25,132 @@ pub data Slot {
 pub data Slots { slots: List<Slot>, first_odd: Size, slot_of: List<u32> }
 
 pub fn Slots.of(cells: Album) -> Slots {
+  claim gives_each_cell_a_slot(cells, result.slots, result.slot_of)
+
   kinds = cells.kinds.size
   shares = cells.kinds.map(kind => kind.cell.is_flat() | (kind.cell.crossings.exits() == 0))
-  var next = List.filled(2 * kinds, u32(0))
-  each_cell(cells, (_, kind, parity, _) => {
-    edit count = next[parity * kinds + kind]
-    count = if shares[kind] { 1 } else { count + 1 }
-  })
+  var slot_of = sorting_keys(cells)
+  spec keys = slot_of
+  ends = number_in_order(edit slot_of, shares + shares)
+  var slots = List.filled(ends.last() else 0, Slot { kind: 0, index: 0, columns: 0 })
+  prove every i in 0..slot_of.size {
+    every j in 0..slot_of.size {
+      if slot_of[i] == slot_of[j] { cells.kind_of[i] == cells.kind_of[j] }
+    }
+  }
 
-  var total = u32(0)
-  for edit count in next { total += replace(edit count, total) }
-  first_odd = Int(next.get(kinds) else 0)
-  var slots = List.filled(total, Slot { kind: 0, index: 0, columns: 0 })
-  var slot_of = List.filled(cells.kind_of.size, u32(0))
-  each_cell(cells, (index, kind, parity, columns) => {
-    edit slot = next[parity * kinds + kind]
-    (slot_of[index], slots[slot]) = (slot, Slot { kind, index: u32(index), columns: u32(columns) })
-    slot += u32(Int(not shares[kind]))
-  })
+  for number, page in cells.pages {
+    invariant album.start_of(cells.pages, number) <= slot_of.size
+    invariant every i in 0..album.start_of(cells.pages, number) {
+      slots.get(slot_of[i])?.kind == cells.kind_of[i]
+    }
 
-  Slots { slots, first_odd, slot_of }
-}
+    for index in page.start..page.end() {
+      invariant every i in 0..index { slots.get(slot_of[i])?.kind == cells.kind_of[i] }
 
-// Passes each cell's number, its kind, 1 if it's odd, and its picture's columns.
-inline fn each_cell(cells: Album, visit: fn(Size, u32, Int, Size)) {
-  for page in cells.pages {
-    for row in 0..page.rows {
-      start = page.start + row * page.columns
-      for column, kind in cells.kind_of[start..start + page.columns] {
-        visit(start + column, kind, (row + column) & 1, page.columns)
+      slots[slot_of[index]] = Slot {
+        kind: cells.kind_of[index],
+        index: u32(index),
+        columns: u32(page.columns),
       }
     }
   }
+
+  Slots { slots, first_odd: ends[..kinds].last() else 0, slot_of }
+}
+
+// A cell is never given the slot of another kind.
+pub spec fn gives_each_cell_a_slot(cells: Album, slots: [Slot], slot_of: [u32]) -> Bool {
+  slot_of.size == cells.kind_of.size
+    and every i in 0..slot_of.size { slots.get(slot_of[i])?.kind == cells.kind_of[i] }
+}
+
+spec fn are_keys_for(cells: Album, keys: [u32]) -> Bool {
+  keys.size == cells.kind_of.size
+    and every i, kind in cells.kind_of { keys[i] == kind or keys[i] == kind + cells.kinds.size }
+}
+
+// Returns each cell's kind, plus the number of kinds if the cell is odd.
+fn sorting_keys(cells: Album) -> List<u32> {
+  claim are_keys_for(cells, result)
+
+  var keys = copy cells.kind_of
+  for page in cells.pages {
+    invariant are_keys_for(cells, keys)
+
+    for row in 0..page.rows {
+      invariant are_keys_for(cells, keys)
+
+      start = page.start + row * page.columns
+      for index in start + 1 - row % 2..start + page.columns by 2 {
+        invariant are_keys_for(cells, keys)
+
+        keys[index] = cells.kind_of[index] + u32(cells.kinds.size)
+      }
+    }
+  }
+
+  keys
+}
+
+// Replaces each key with its place in a stable sort. If a key `shares`, all of its copies get one
+// place. Returns where each key's places end.
+fn number_in_order(edit keys: [u32], shares: [Bool]) -> List<u32> {
+  spec given = old keys
+  claim every i in 0..keys.size {
+    every j in 0..keys.size {
+      if keys[i] == keys[j] { given[i] == given[j] }
+    }
+  }
+
+  var next = List.filled(shares.size, u32(0))
+  for i, key in keys {
+    invariant next.size == shares.size
+    invariant every k in 0..next.size { next[k] == places_for(k, keys[..i], shares) }
+
+    next[key] = if shares[key] { 1 } else { next[key] + 1 }
+  }
+
+  var ends = List<u32>(), total = u32(0)
+  for key in 0..next.size {
+    invariant next.size == shares.size and ends.size == key
+    invariant every k in key..next.size { next[k] == places_for(k, keys, shares) }
+    invariant every k in 0..key {
+      next[k] + places_for(k, keys, shares) == ends[k] and ends[k] <= total
+    }
+
+    invariant every k in 0..key {
+      every earlier in 0..k { ends[earlier] <= next[k] }
+    }
+
+    total += replace(edit next[key], total)
+    ends.push(total)
+  }
+
+  spec starts = next
+  for i in 0..keys.size {
+    invariant next.size == shares.size
+    invariant every j in i..keys.size { keys[j] == given[j] }
+    invariant every k in 0..next.size {
+      next[k] == starts[k] + if shares[k] { 0 } else { given[..i].count(one => one == k) }
+    }
+
+    invariant every j in 0..i {
+      given[j] < shares.size and starts[given[j]] <= keys[j] < ends[given[j]]
+    }
+
+    key = keys[i]
+    prove given[..i].count(one => one == key) < given.count(one => one == key)
+    keys[i] = next[key]
+    next[key] += u32(Int(not shares[key]))
+  }
+
+  ends
+}
+
+spec fn places_for(key: Int, keys: [u32], shares: [Bool]) -> Int {
+  count = keys.count(one => one == key)
+  if shares.get(key) == true { min(count, 1) } else { count }
 }
 
 // A round has three steps: the tiles change, and then the even cells, and then the odd ones.
@@ -77,6 +171,9 @@ pub data Board { tiles: TileSet, shown: List<Shown>, slot_of: List<u32>, step: S
 pub fn Board.placement_of(self, index: Size) -> Placement { @shown[@slot_of[index]].placement }
 
 pub fn Board.screen(self, page: Page) -> Screen {
+  claim result.columns == page.columns and result.rows == page.rows
+  claim every i, placed in result.cells { placed == @placement_of(page.start + i) }
+
   Screen {
     columns: page.columns,
     rows: page.rows,

@@ -148,6 +148,54 @@ pub fn Cell.prominence(self) -> F32 {
   36.0 / F32(4 + rarer_pixels)
 }
 
+// The cell has one color, or it has two and one of the tiles has its shape.
+pub spec fn Cell.is_served_by(self, tiles: [Tile]) -> Bool {
+  not @has_extra_colors
+    and (@paper == @ink or any one in tiles { tile.shape_of(one) == tile.shape_of(@pattern) })
+}
+
+// A tile in the pose of a cell's pattern draws that cell.
+pub proof fn own_pattern_is_exact(
+  cell: Cell,
+  pixels: Pixels,
+  tiles: [Tile],
+  index: u8,
+  pose: Pose,
+) {
+  require cell.is_cut_from(pixels), not cell.has_extra_colors
+  require index < tiles.size, pose.apply(tiles[index]) == cell.pattern
+  claim cell.place(index, pose).draws(tiles, pixels)
+
+  flipped = pose.flip.apply(tiles[index])
+  prove every spot in 0..64 { tile.has_ink(~flipped, spot) != tile.has_ink(flipped, spot) } by bits
+}
+
+// Nothing else does.
+pub proof fn only_own_shape_is_exact(cell: Cell, pixels: Pixels, tiles: [Tile], placed: Placement) {
+  require cell.is_cut_from(pixels), placed.draws(tiles, pixels)
+  claim cell.is_served_by(tiles)
+
+  prove every spot in 0..64 { pixels[spot] == placed.paper or pixels[spot] == placed.ink }
+  prove not cell.has_extra_colors
+
+  if cell.paper != cell.ink {
+    pose = Pose { flip: placed.flip, is_inverted: placed.paper != cell.paper }
+    flipped = placed.flip.apply(tiles[placed.tile])
+    prove placed.paper != placed.ink
+      and placed.ink == if pose.is_inverted { cell.paper } else { cell.ink }
+    prove every spot in 0..64 {
+      pixels[spot] == if tile.has_ink(flipped, spot) { placed.ink } else { placed.paper }
+    }
+
+    prove every spot in 0..64 {
+      tile.has_ink(~flipped, spot) != tile.has_ink(flipped, spot)
+    } by bits
+
+    tile.same_ink_is_one_tile(pose.apply(tiles[placed.tile]), cell.pattern)
+    tile.poses_count_as_one(tiles[placed.tile], pose)
+  }
+}
+
 // Shows a tile in this cell's two colors.
 pub fn Cell.place(self, index: u8, pose: Pose) -> Placement {
   (paper, ink) = if pose.is_inverted { (@ink, @paper) } else { (@paper, @ink) }

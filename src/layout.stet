@@ -12,22 +12,46 @@ import ./turn { Neighbors, Turn }
 
 // `sums` has, for each part of the cells, their combined demand on each tile.
 pub type Layout {
-  board: Board,
+  pub readonly board: Board,
   slots: List<Slot>,
   first_odd: Size,
   line_weight: F32,
   sums: List<List<Demand>> = [],
 }
 
+// Each cell that the tiles can draw exactly is drawn exactly, and will be left as it is.
+pub spec fn Layout.is_settled(self, cells: Album) -> Bool {
+  @has_slots_for(cells) and every i in 0..@slots.size {
+    is_settled_slot(cells, @board.tiles, @slots[i], @board.shown[i].placement)
+  }
+}
+
+spec fn Layout.has_slots_for(self, cells: Album) -> Bool {
+  board.gives_each_cell_a_slot(cells, @slots, @board.slot_of) and @board.shown.size == @slots.size
+}
+
+spec fn is_settled_slot(cells: Album, tiles: [Tile], slot: Slot, placed: Placement) -> Bool {
+  if slot.kind < cells.kinds.size and cells.kinds[slot.kind].cell.is_served_by(tiles) {
+    slot.is_exact and placed.draws(tiles, cells.originals[slot.kind].pixels)
+  }
+}
+
 // Gives each cell its own pattern if the set has it, and otherwise a placeholder for `refine`.
 pub fn Layout.of(cells: Album, take tiles: TileSet, line_weight: F32) -> Layout {
+  claim result.board.tiles == tiles and result.is_settled(cells)
+
   Slots { slots, first_odd, slot_of } = Slots.of(cells)
   positions = positions_of(tiles)
+  spec dealt = slots
   var marked = slots
   var shown = List.filled(marked.size, Shown { placement: machine.blank, earlier_tile: 0 })
   parallel.each_index(marked.size, i => {
+    invariant marked.size == dealt.size and shown.size == dealt.size
+    invariant every k in 0..marked.size { marked[k].kind == dealt[k].kind }
+    invariant every k in 0..i { is_settled_slot(cells, tiles, marked[k], shown[k].placement) }
+
     target = cells.kinds[marked[i].kind].cell
-    own = place_own_pattern(target, tiles, positions)
+    own = place_own_pattern(cells, marked[i].kind, tiles, positions)
     marked[i].is_exact = own is not none and not target.has_extra_colors
     shown[i].placement = own else target.place_flat()
   })
@@ -42,9 +66,15 @@ const refining_rounds = 5
 // Takes turns at moving cells to better tiles and at fitting tiles to their cells. The first
 // `pinned` tiles are left alone.
 pub fn Layout.refine(edit self, cells: Album, pinned: Size) {
+  claim if (old self).is_settled(cells) { @is_settled(cells) }
+  claim keeps_pinned(@board.tiles, old @board.tiles, pinned)
+
   // The placeholders say nothing about where lines will end up, so the first turn ignores them.
   @improve_placements(cells, 0, @slots.size, @turn(:as_painted, []))
   for _ in 0..refining_rounds {
+    invariant if (old self).is_settled(cells) { @is_settled(cells) }
+    invariant keeps_pinned(@board.tiles, old @board.tiles, pinned)
+
     @board.step += 1
     redrawn = @improve_tiles(cells, pinned)
     if not redrawn.is_empty() { @follow_tiles(cells, redrawn) }
@@ -52,10 +82,17 @@ pub fn Layout.refine(edit self, cells: Album, pinned: Size) {
     // If two neighbors moved at once, each could go to meet the line that the other has just left.
     next = @turn(:as_placed, redrawn)
     for (start, end) in [(0, @first_odd), (@first_odd, @slots.size)] {
+      invariant if (old self).is_settled(cells) { @is_settled(cells) }
+      invariant keeps_pinned(@board.tiles, old @board.tiles, pinned)
+
       @board.step += 1
       @improve_placements(cells, start, end, next)
     }
   }
+}
+
+pub spec fn keeps_pinned(tiles: [Tile], before: [Tile], pinned: Size) -> Bool {
+  tiles.size == before.size and every i in 0..min(pinned, tiles.size) { tiles[i] == before[i] }
 }
 
 fn Layout.turn(self, neighbors: Neighbors, redrawn: [Size]) -> Turn {
@@ -68,32 +105,85 @@ fn Layout.turn(self, neighbors: Neighbors, redrawn: [Size]) -> Turn {
 }
 
 fn Layout.improve_placements(edit self, cells: Album, start: Size, end: Size, next: Turn) {
+  claim if (old self).is_settled(cells) { @is_settled(cells) }
+  claim @board.tiles == old @board.tiles
+
   for moves in next.play(cells, @board, edit @slots, start, end) {
-    for move in moves { @board.shown[move.slot].change(move.to, @board.step) }
+    invariant if (old self).is_settled(cells) { @is_settled(cells) }
+
+    for move in moves {
+      invariant if (old self).is_settled(cells) { @is_settled(cells) }
+
+      @board.shown[move.slot].change(move.to, @board.step)
+    }
   }
 }
 
-fn positions_of(tiles: TileSet) -> Map<Tile, u8> {
-  Map.of_pairs(List.filled_by(tiles.size, i => (canonical(tiles[i]), u8(i))))
+spec fn finds_shapes(positions: Map<Tile, u8>, tiles: [Tile]) -> Bool {
+  (every one in tiles { positions.has(tile.shape_of(one)) })
+    and every shape, position in positions {
+      position < tiles.size and tile.shape_of(tiles[position]) == shape
+    }
 }
 
-fn place_own_pattern(target: Cell, tiles: TileSet, positions: Map<Tile, u8>) -> Placement? {
+fn positions_of(tiles: TileSet) -> Map<Tile, u8> {
+  claim finds_shapes(result, tiles)
+
+  var positions = Map<Tile, u8>()
+  for i, one in tiles {
+    invariant finds_shapes(positions, tiles[..i])
+
+    positions[canonical(one)] = u8(i)
+  }
+
+  positions
+}
+
+fn place_own_pattern(
+  cells: Album,
+  kind: u32,
+  tiles: TileSet,
+  positions: Map<Tile, u8>,
+) -> Placement? {
+  claim if finds_shapes(positions, tiles) and cells.kinds[kind].cell.is_served_by(tiles) {
+    result is some(placed) and placed.draws(tiles, cells.originals[kind].pixels)
+  }
+
+  target = cells.kinds[kind].cell
   if target.is_flat() { return target.place_flat() }
   position = try positions.get(canonical(target.pattern))
-  target.place(position, try tile.find_pose(tiles[position], target.pattern))
+  pose = try tile.find_pose(tiles[position], target.pattern)
+  proof if not target.has_extra_colors {
+    cell.own_pattern_is_exact(target, cells.originals[kind].pixels, tiles, position, pose)
+  }
+
+  target.place(position, pose)
 }
 
 // A cell that can be exact always is, which is what keeps the protected ones. The others forget
 // what they found, if it depended on a tile that has been redrawn.
 fn Layout.follow_tiles(edit self, cells: Album, redrawn: [Size]) {
+  claim if (old self).has_slots_for(cells) { @is_settled(cells) }
+  claim @board.tiles == old @board.tiles
+
   var is_redrawn = [false; max_tiles]
   for position in redrawn { is_redrawn[position] = true }
   (tiles, positions, step) = (copy @board.tiles, positions_of(@board.tiles), @board.step)
   edit slots = @slots[..]
   edit shown = @board.shown[..]
   parallel.each_index(slots.size, i => {
+    invariant every k in 0..slots.size { slots[k].kind == (old @slots)[k].kind }
+    invariant every k in 0..i {
+      k < shown.size and is_settled_slot(cells, tiles, slots[k], shown[k].placement)
+    }
+
     (target, present) = (cells.kinds[slots[i].kind].cell, shown[i].placement)
-    exact = if target.has_extra_colors { none } else { place_own_pattern(target, tiles, positions) }
+    exact = if target.has_extra_colors {
+      none
+    } else {
+      place_own_pattern(cells, slots[i].kind, tiles, positions)
+    }
+
     placement = exact else present
     has_changed = placement != present or is_redrawn[present.tile]
     if has_changed { shown[i].change(placement, step) }
@@ -112,6 +202,12 @@ const summing_parts = 16
 // Every tile changes at once, so each aims at the lines as they were painted. Returns the positions
 // of those that changed.
 fn Layout.improve_tiles(edit self, cells: Album, pinned: Size) -> List<Size> {
+  claim keeps_pinned(@board.tiles, old @board.tiles, pinned)
+  claim if result.is_empty() { @board.tiles == old @board.tiles }
+  claim identical(@slots, old @slots)
+    and @board.shown == old @board.shown
+    and @board.slot_of == old @board.slot_of
+
   if @sums.is_empty() {
     @sums = List.filled(summing_parts, List.filled(@board.tiles.size, Demand {}))
   }
@@ -132,6 +228,9 @@ fn Layout.improve_tiles(edit self, cells: Album, pinned: Size) -> List<Size> {
 
   var redrawn = List<Size>()
   for position in pinned..@board.tiles.size {
+    invariant keeps_pinned(@board.tiles, old @board.tiles, pinned)
+    invariant if redrawn.is_empty() { @board.tiles == old @board.tiles }
+
     var total = Demand {}
     for sums in @sums { total.add(sums[position], Pose {}) }
     improved = total.improve(@board.tiles[position])

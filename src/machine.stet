@@ -84,3 +84,13 @@ pub simd fn Screen.draw(self, tiles: [Tile]) -> Picture {
 
   drawn
 }
+
+// The machine shows exactly these pixels.
+pub spec fn Placement.draws(self, tiles: [Tile], pixels: Pixels) -> Bool {
+  @tile < tiles.size and every spot in 0..64 { @shows(tiles, spot) == pixels[spot] }
+}
+
+// Some tile of these, in some flip and some two colors, shows exactly these pixels.
+pub spec fn can_draw(tiles: [Tile], pixels: Pixels) -> Bool {
+  any placed: Placement { placed.draws(tiles, pixels) }
+}

@@ -126,3 +126,8 @@ pub proof fn shape_has_its_own_shape(tile: Tile) {
     poses_count_as_one(tile, pose)
   }
 }
+
+pub proof fn same_ink_is_one_tile(a: Tile, b: Tile) {
+  require every spot in 0..64 { has_ink(a, spot) == has_ink(b, spot) }
+  claim a == b by bits
+}

@@ -20,6 +20,13 @@ pub data Turn { neighbors: Neighbors, line_weight: F32, all: Catalog, redrawn: C
 
 pub data Move { slot: u32, to: Placement }
 
+// Each slot still has its kind, and is as exact as it was.
+pub spec fn keeps_kinds(slots: [Slot], before: [Slot]) -> Bool {
+  slots.size == before.size and every i in 0..slots.size {
+    slots[i].kind == before[i].kind and slots[i].is_exact == before[i].is_exact
+  }
+}
+
 const slots_per_task = 1024
 
 // Returns the moves of the slots from `start` to `end`, a task at a time.
@@ -31,6 +38,11 @@ pub fn Turn.play(
   start: Size,
   end: Size,
 ) -> List<List<Move>> {
+  claim keeps_kinds(slots, old slots)
+  claim every moves in result {
+    every move in moves { slots.get(move.slot)?.is_exact == false }
+  }
+
   tasks = (end - start).ceil_div(slots_per_task)
   bounds = List.filled_by(tasks + 1, i => min(start + i * slots_per_task, end))
   parallel.map_parts(edit slots, bounds, (i, edit part) => {
@@ -48,8 +60,14 @@ data Answer { found: Match, choice: Size? }
 const questions_remembered = 24
 
 fn Turn.play_part(self, cells: Album, state: Board, edit slots: [Slot], first: Size) -> List<Move> {
+  claim keeps_kinds(slots, old slots)
+  claim every move in result { slots.get(move.slot - first)?.is_exact == false }
+
   var askers = List<Size>()
   for i in 0..slots.size {
+    invariant keeps_kinds(slots, old slots)
+    invariant every asker in askers { slots.get(asker)?.is_exact == false }
+
     if @has_question(cells, state, edit slots[i]) { askers.push(i) }
   }
 
@@ -57,6 +75,9 @@ fn Turn.play_part(self, cells: Album, state: Board, edit slots: [Slot], first: S
   var questions = List<Question>(), errors = List<Shade>(), answers = List<Answer>()
   var chooser = Chooser.new(), chosen = List<Placement>(), choices = List<(Size, Size)>()
   for turn, i in askers {
+    invariant keeps_kinds(slots, old slots)
+    invariant every (asker, _) in choices { (old slots).get(asker)?.is_exact == false }
+
     if askers.get(turn + album.prefetch_distance) is some(later) {
       cells.prefetch(slots[later].kind)
     }
@@ -96,6 +117,9 @@ fn Turn.play_part(self, cells: Album, state: Board, edit slots: [Slot], first: S
   chooser.choose(state.tiles, @line_weight, edit chosen)
   var moves = List<Move>()
   for (i, choice) in choices {
+    invariant keeps_kinds(slots, old slots)
+    invariant every move in moves { (old slots).get(move.slot - first)?.is_exact == false }
+
     if chosen[choice] == state.shown[first + i].placement { continue }
     moves.push(Move { slot: u32(first + i), to: chosen[choice] })
 
@@ -107,6 +131,9 @@ fn Turn.play_part(self, cells: Album, state: Board, edit slots: [Slot], first: S
 }
 
 fn Turn.has_question(self, cells: Album, state: Board, edit slot: Slot) -> Bool {
+  claim slot.kind == old slot.kind and slot.is_exact == old slot.is_exact
+  claim not (result and slot.is_exact)
+
   if slot.is_exact { return false }
   if slot.found.position != no_tile and state.has_new_neighbor(slot, cells.kinds[slot.kind].cell) {
     slot.found = Match {}
