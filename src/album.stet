@@ -88,6 +88,38 @@ pub spec fn Page.lists(self, art: Source, kind_of: [u32], originals: [Original])
     }
 }
 
+// The album has no kind that the artist didn't paint.
+pub proof fn kind_is_from_a_picture(cells: Album, kind: Int) {
+  require 0 <= kind < cells.kinds.size
+  claim any art in cells.sources {
+    any cell in 0..art.is_protected.size { Original.of(art, cell) == cells.originals[kind] }
+  }
+
+  if cells.kind_of.find_where(one => one == kind) is some(index) {
+    cell_is_on_a_page(cells, index, cells.pages.size)
+  }
+}
+
+proof fn cell_is_on_a_page(cells: Album, index: Int, pages: Int) {
+  require 0 <= pages <= cells.pages.size,
+    0 <= index < start_of(cells.pages, pages),
+    index < cells.kind_of.size
+  decreases pages
+  claim any art in cells.sources {
+    any cell in 0..art.is_protected.size {
+      cells.originals.get(cells.kind_of[index]) == Original.of(art, cell)
+    }
+  }
+
+  page = cells.pages[pages - 1]
+  if index < page.start {
+    cell_is_on_a_page(cells, index, pages - 1)
+  } else {
+    prove cells.originals.get(cells.kind_of[page.start + (index - page.start)])
+      == Original.of(cells.sources[pages - 1], index - page.start)
+  }
+}
+
 // Stored pixels are in lists of a fixed size, so that they never have to move.
 type Shelves { lists: List<List<Pixels>> = [], items: ProofOnly<List<Pixels>> = proof_only([]) }
   claim @lists.size == (@items.size + shelf_size - 1) / shelf_size

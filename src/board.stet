@@ -170,9 +170,28 @@ pub data Board { tiles: TileSet, shown: List<Shown>, slot_of: List<u32>, step: S
 
 pub fn Board.placement_of(self, index: Size) -> Placement { @shown[@slot_of[index]].placement }
 
+spec fn Board.placed_at(self, index: Int) -> Placement? {
+  @shown.get(try @slot_of.get(index))?.placement
+}
+
+// Each cell that the tiles can draw exactly is drawn exactly.
+pub spec fn Board.is_exact_where_served(self, cells: Album) -> Bool {
+  every index, kind in cells.kind_of {
+    if cells.kinds[kind].cell.is_served_by(@tiles) {
+      @placed_at(index) is some(placed) and placed.draws(@tiles, cells.originals[kind].pixels)
+    }
+  }
+}
+
+// The screen has the placements of this page's cells.
+pub spec fn Board.is_on(self, screen: Screen, page: Page) -> Bool {
+  screen.columns == page.columns
+    and screen.rows == page.rows
+    and every i, placed in screen.cells { @placed_at(page.start + i) == placed }
+}
+
 pub fn Board.screen(self, page: Page) -> Screen {
-  claim result.columns == page.columns and result.rows == page.rows
-  claim every i, placed in result.cells { placed == @placement_of(page.start + i) }
+  claim @is_on(result, page)
 
   Screen {
     columns: page.columns,

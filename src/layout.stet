@@ -59,7 +59,14 @@ pub fn Layout.of(cells: Album, take tiles: TileSet, line_weight: F32) -> Layout 
   Layout { board: Board { tiles, shown, slot_of }, slots: marked, first_odd, line_weight }
 }
 
-pub fn Layout.into_board(take self) -> Board { take @board }
+pub fn Layout.into_board(take self) -> Board {
+  claim result == @board
+  claim every cells: Album {
+    if @is_settled(cells) { result.is_exact_where_served(cells) }
+  }
+
+  take @board
+}
 
 const refining_rounds = 5
 

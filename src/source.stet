@@ -167,3 +167,6 @@ pub proof fn pixel_is_in_its_cell(art: Source, x: Size, y: Size) {
   claim 0 <= art.cell_of(x, y) < art.is_protected.size
   claim art.pixels_of(art.cell_of(x, y))[tile.spot_at(x, y)] == art.picture.pixel(x, y)
 }
+
+// The cells that a rule is about.
+pub type Scope = protected | all

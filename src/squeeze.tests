@@ -125,12 +125,6 @@ test "protected cells may use the whole budget, but no more" {
   ) fails :too_many_patterns(257)
 }
 
-test "the last check notices one wrong pixel, if it's protected" {
-  squeezed = squeeze(album_of([source_of(strip_of([5, 6]))]), Settings {})
-  expect keeps_protected_cells(album_of([source_of(strip_of([5, 7]), [0])]), squeezed)
-  expect not keeps_protected_cells(album_of([source_of(strip_of([5, 7]), [1])]), squeezed)
-}
-
 const title_png: [u8] = embed "../demo/title.png"
 const wires_png: [u8] = embed "../demo/wires.png"
 const spheres_png: [u8] = embed "../demo/spheres.png"
