@@ -50,7 +50,7 @@ pub fn decode_tiles(file: [u8]) -> TileSet {
 }
 
 // A map records this, so that one left from another run can't be drawn with the wrong tiles.
-fn checksum(tiles: TileSet) -> u32 { crc.crc32(0, encode_tiles(tiles)) }
+pub fn checksum(tiles: TileSet) -> u32 { crc.crc32(0, encode_tiles(tiles)) }
 
 // The file is a map of this screen, as README.md lays one out.
 pub spec fn holds_screen(file: [u8], screen: Screen, tiles_checksum: u32) -> Bool {
@@ -68,6 +68,12 @@ spec fn holds_cell(file: [u8], at: Int, cell: Placement) -> Bool {
     and file[at + 1] == Int(cell.flip.horizontal) + 2 * Int(cell.flip.vertical)
     and Color { red: file[at + 2], green: file[at + 3], blue: file[at + 4] } == cell.paper
     and Color { red: file[at + 5], green: file[at + 6], blue: file[at + 7] } == cell.ink
+}
+
+// A file can't be the map of two screens.
+pub proof fn holds_one_screen(file: [u8], a: Screen, b: Screen, tiles_checksum: u32) {
+  require holds_screen(file, a, tiles_checksum), holds_screen(file, b, tiles_checksum)
+  claim a == b
 }
 
 pub fn encode_map(screen: Screen, tiles: TileSet) -> List<u8> {
@@ -93,6 +99,7 @@ pub fn decode_map(file: [u8], tiles: TileSet) -> Screen {
     every cell in result.cells { cell.tile < tiles.size }
   }
 
+  claim if succeeds { holds_screen(file, result, checksum(tiles)) }
   claim every screen: Screen {
     if holds_screen(file, screen, checksum(tiles))
         and (every cell in screen.cells { cell.tile < tiles.size }) {

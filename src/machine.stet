@@ -55,12 +55,16 @@ pub spec fn Screen.shows(self, tiles: [Tile], x: Size, y: Size) -> Color {
   (@cells.get(y / 8 * @columns + x / 8) else blank).shows(tiles, tile.spot_at(x, y))
 }
 
+// The picture is what the machine shows, pixel for pixel.
+pub spec fn Screen.looks_like(self, tiles: [Tile], drawn: Picture) -> Bool {
+  drawn.width == 8 * @columns and drawn.height == 8 * @rows and every y in 0..drawn.height {
+    every x in 0..drawn.width { drawn.pixel(x, y) == @shows(tiles, x, y) }
+  }
+}
+
 pub simd fn Screen.draw(self, tiles: [Tile]) -> Picture {
   require every cell in @cells { cell.tile < tiles.size }
-  claim result.width == 8 * @columns and result.height == 8 * @rows
-  claim every y in 0..result.height {
-    every x in 0..result.width { result.pixel(x, y) == @shows(tiles, x, y) }
-  }
+  claim @looks_like(tiles, result)
 
   simd512.enable()
   var drawn = picture.all_black(8 * @columns, 8 * @rows)

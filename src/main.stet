@@ -100,9 +100,18 @@ fn Input.file(self) -> cli.File {
 // A picture and the masks that follow it.
 data Request { picture: cli.File, masks: List<cli.File> }
 
+// How it's written on the command line.
+spec fn Request.inputs(self) -> [Input] {
+  [Input.picture(@picture)] + @masks.map(mask => Input.protect(mask))
+}
+
 fn requests_of(inputs: [Input]) -> List<Request> {
+  claim if succeeds { result.flat_map(request => request.inputs()) == inputs }
+
   var requests = List<Request>()
-  for input in inputs {
+  for done, input in inputs {
+    invariant requests.flat_map(request => request.inputs()) == inputs[..done]
+
     match input {
       :picture(file) => requests.push(Request { picture: file, masks: [] })
       :protect(file) => {
@@ -116,12 +125,29 @@ fn requests_of(inputs: [Input]) -> List<Request> {
   requests
 }
 
+// It's the picture that was named, and a cell is protected exactly if one of its masks marks it.
+spec fn was_read(art: Source, named: cli.File, masks: [cli.File]) -> Bool {
+  (any read_image(file) returned image { file == named and art.picture == image.picture })
+    and (every mask in masks {
+      any read_image(file) returned image { file == mask and art.has_marks_of(image) }
+    })
+    and every cell, is_protected in art.is_protected {
+      not is_protected or any read_image(file) returned image {
+        masks.has(file) and source.marks_cell(image, cell)
+      }
+    }
+}
+
 fn read_source(request: Request) -> Source {
+  claim if succeeds { was_read(result, request.picture, request.masks) }
+
   var art = Source.of(read_image(request.picture)) catch source.Problem(problem) {
     fail bad_file(request.picture, problem.message())
   }
 
-  for mask in request.masks {
+  for done, mask in request.masks {
+    invariant was_read(art, request.picture, request.masks[..done])
+
     art.protect(read_image(mask)) catch source.Problem(problem) {
       fail bad_file(mask, problem.message())
     }
@@ -131,10 +157,17 @@ fn read_source(request: Request) -> Source {
 }
 
 // Each core reads and cuts up a picture at a time, so few are ever in memory whole.
-fn read_album(inputs: [Input]) -> Album {
+fn read_album(requests: [Request]) -> Album {
+  claim if succeeds { result.sources.size == requests.size }
+  claim if succeeds {
+    every n, request in requests {
+      any read_source(asked) returned art { asked == request and result.sources.get(n) == art }
+    }
+  }
+
   cores
     .fold(
-      requests_of(inputs),
+      requests,
       :in_order,
       Binder.new(),
       request => Cutting.of(read_source(request)),
@@ -213,9 +246,30 @@ fn explain(refusal: Refusal, pictures: [cli.File], budget: TileCount) -> Text {
 }
 
 fn pack(options: Pack) {
+  // The squeezer gets the pictures that were named, and the budget that was asked for.
+  claim before squeeze.squeeze(cells, settings) {
+    settings.budget == options.tiles and any requests_of(inputs) returned requests {
+      inputs == options.inputs and read_album(requests) returned cells
+    }
+  }
+
+  // What's written comes from the squeezer, so the set is within `--tiles`.
+  claim before Outputs.of_tiles(squeezed) {
+    squeeze.squeeze returned squeezed and squeezed.tiles.size <= options.tiles
+  }
+
+  claim before Outputs.of_screen(_, cells, squeezed, _) { squeeze.squeeze(cells) returned squeezed }
+
+  // A refused job writes nothing.
+  claim before save_outputs(_, _, _) {
+    squeeze.squeeze returned _ and refuse_to_overwrite returned _
+  }
+
+  claim never uses files except [files.read, save_outputs]
+
   pictures = options.inputs.filter(input => input is :picture(_)).map(input => input.file())
   names = output_names(pictures)
-  cells = read_album(options.inputs)
+  cells = read_album(requests_of(options.inputs))
   settings = Settings { budget: options.tiles, line_weight: options.line_weight }
   squeezed = squeeze.squeeze(cells, settings) catch refusal {
     fail Failure { outcome: :refused, message: explain(refusal, pictures, options.tiles) }
@@ -247,6 +301,10 @@ fn draw(tiles_file: cli.File, map_file: cli.File, out: Path) {
 
   refuse_to_overwrite([tiles_file, map_file], [out])
   io.save(out, png.encode(screen.draw(tiles))) catch e { fail file_failure(:not_written, e) }
+}
+
+claim before pack(options) {
+  any cli.read<Command>(_, _, _, _, _) returned command { command == :pack(options) }
 }
 
 fn run(command: Command) {

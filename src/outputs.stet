@@ -4,7 +4,7 @@ import printf
 import ./album { Album }
 import ./damage
 import ./formats
-import ./machine { TileSet }
+import ./machine { Screen, TileSet }
 import ./picture { Color, Picture }
 import ./png
 import ./source { Source }
@@ -28,6 +28,9 @@ pub fn file_names(names: [Text]) -> List<Text> {
 }
 
 pub fn Outputs.of_tiles(squeezed: Squeezed) -> Outputs {
+  claim result.files.size == 2 and result.files[0].name == "tiles.bin"
+  claim formats.holds_tiles(result.files[0].contents, squeezed.tiles)
+
   [binary, sheet] = tile_files
   patterns = squeezed.patterns.with_noun("pattern", "patterns")
   Outputs {
@@ -40,6 +43,22 @@ pub fn Outputs.of_tiles(squeezed: Squeezed) -> Outputs {
 }
 
 pub fn Outputs.of_screen(name: Str, cells: Album, squeezed: Squeezed, number: Size) -> Outputs {
+  require number < cells.pages.size, number < squeezed.screens.size
+  spec screen = squeezed.screens[number]
+  claim result.files.map(file => file.name)
+    == ["{name}.map", "{name}.preview.png", "{name}.damage.png"]
+  claim formats.holds_screen(result.files[0].contents, screen, formats.checksum(squeezed.tiles))
+
+  // The preview is that map's screen, and the damage is measured against the artist's own picture.
+  claim any preview: Picture {
+    screen.looks_like(squeezed.tiles, preview)
+      and result.files[1].contents == png.encode(preview)
+      and any map: Picture {
+        damage.shows_damage(map, cells.sources[number], preview)
+          and result.files[2].contents == png.encode(map)
+      }
+  }
+
   art = cells.source(number)
   [map_name, preview_name, damage_name] = screen_files(name)
   map_file = formats.encode_map(squeezed.screens[number], squeezed.tiles)
@@ -65,8 +84,23 @@ fn summary(art: Source, found: damage.Damage) -> Text {
 
 // A preview is drawn from the very bytes that are written, so it can't differ from them.
 fn draw_files(tile_file: [u8], map_file: [u8]) -> Picture {
+  claim every tiles: TileSet {
+    every screen: Screen {
+      if formats.holds_tiles(tile_file, tiles)
+          and formats.holds_screen(map_file, screen, formats.checksum(tiles)) {
+        screen.looks_like(tiles, result)
+      }
+    }
+  }
+
   tiles = formats.decode_tiles(tile_file) catch _ { panic("a new tile set can be read") }
   screen = formats.decode_map(map_file, tiles) catch _ { panic("a new map can be read") }
+  prove every other: Screen {
+    if formats.holds_screen(map_file, other, formats.checksum(tiles)) { other == screen }
+  } by {
+    formats.holds_one_screen(map_file, other, screen, formats.checksum(tiles))
+  }
+
   screen.draw(tiles)
 }
 

@@ -71,6 +71,13 @@ pub spec fn marks_cell(mask: Image, cell: Int) -> Bool {
   any y in 8 * (cell / columns)..8 * (cell / columns) + 8 { marks_row(mask, cell % columns, y) }
 }
 
+// Each cell in which the mask has a mark is protected.
+pub spec fn Source.has_marks_of(self, mask: Image) -> Bool {
+  every cell, is_protected in @is_protected {
+    if marks_cell(mask, cell) { is_protected }
+  }
+}
+
 // Protects each cell in which the mask has a mark, and no other.
 pub fn Source.protect(edit self, mask: Image) {
   claim @picture == old @picture
