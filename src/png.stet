@@ -4,7 +4,7 @@ import crc
 import cursor
 import gzip
 import ./picture { Color, Length, Picture, gray }
-import ./png_rows { Rows, Shortcut }
+import ./png_rows { Depth, Rows, Shortcut }
 
 const signature: [u8; 8] = [0x89, 'P', 'N', 'G', '\r', '\n', 0x1A, '\n']
 
@@ -29,14 +29,18 @@ table Kind   | code: u8 | channels: Int | depths: List<u8> {
   rgb_alpha  | 6        | 4             | [8, 16]
 }
 
-data Header { width: Length, height: Length, kind: Kind, depth: Int, is_interlaced: Bool }
+data Header { width: Length, height: Length, kind: Kind, depth: Depth, is_interlaced: Bool }
+  where depth >= 8 or kind is :gray | :indexed
 
 // The contents of the chunks that affect the pixels.
 data Chunks { header: Header, palette: List<u8>, transparency: List<u8>, compressed: List<u8> }
 
 // The pixels that are stored together: all of them, or one of the seven parts of an interlaced
 // file.
-data Pass { left: Int, top: Int, x_step: Int, y_step: Int }
+data Pass { left: Offset, top: Offset, x_step: Step, y_step: Step }
+
+type Offset = Int where 0 <= it < 8
+type Step = Int where 1 <= it <= 8
 
 const interlaced_passes: List<Pass> = [
   Pass { left: 0, top: 0, x_step: 8, y_step: 8 },
@@ -50,6 +54,8 @@ const interlaced_passes: List<Pass> = [
 
 // Returns the passes that have any pixels.
 fn Header.passes(self) -> List<Pass> {
+  claim result.size <= 7 and every pass in result { pass.left < @width and pass.top < @height }
+
   if not @is_interlaced { return [Pass { left: 0, top: 0, x_step: 1, y_step: 1 }] }
   interlaced_passes.filter(pass => pass.left < @width and pass.top < @height)
 }
@@ -58,12 +64,22 @@ fn Header.columns(self, pass: Pass) -> Int { (@width - pass.left).ceil_div(pass.
 
 fn Header.rows(self, pass: Pass) -> Int { (@height - pass.top).ceil_div(pass.y_step) }
 
-fn Header.bytes_for(self, pixels: Int) -> Int { (pixels * @kind.channels * @depth).ceil_div(8) }
+fn Header.bytes_for(self, pixels: Length) -> Size { (pixels * @kind.channels * @depth).ceil_div(8) }
+
+// Each row starts with its filter's number.
+spec fn Header.size_of(self, pass: Pass) -> Int {
+  if pass.left >= @width { 0 } else { @rows(pass) * (1 + @bytes_for(@columns(pass))) }
+}
 
 // Returns the size of the pixel data once it's decompressed, or none if no file could hold it.
 fn Header.data_size(self) -> Size? {
+  claim if result is some(size) { size == @passes().sum(pass => @size_of(pass)) }
+
   var total = i128(0)
-  for pass in @passes() {
+  passes = @passes()
+  for done, pass in passes {
+    invariant total == passes[..done].sum(earlier => @size_of(earlier)) and 0 <= total <= done << 70
+
     total += i128(@rows(pass)) * i128(1 + @bytes_for(@columns(pass)))
   }
 
@@ -71,6 +87,9 @@ fn Header.data_size(self) -> Size? {
 }
 
 pub fn decode(file: [u8]) -> Image {
+  claim never panics
+  claim terminates
+
   chunks = read_chunks(file)
   header = chunks.header
   size = header.data_size() else fail Problem.bad_pixels
@@ -79,31 +98,63 @@ pub fn decode(file: [u8]) -> Image {
 
   // The data is all there, so a header alone can't make this use much memory.
   count = header.width * header.height
-  var pixels = List.filled(count, picture.black), opacity = List.filled(count, u8(255)), at = 0
-  shortcut = chunks.shortcut()
-  for pass in header.passes() {
-    columns = header.columns(pass)
-    var rows = Rows.new(header.bytes_for(columns), header.bytes_for(1))
-    for y in pass.top..header.height by pass.y_step {
-      if not rows.advance(data[at], data[at + 1..at + 1 + rows.size]) { fail Problem.bad_pixels }
-      at += 1 + rows.size
-      start = y * header.width + pass.left
-      if pass.x_step == 1 and shortcut.read(rows.current(), edit pixels[start..start + columns]) {
-        continue
-      }
+  var pixels = List.filled(count, picture.black)
+  var opacity = List.filled(count, u8(255))
+  var at: Size = 0
+  (shortcut, passes) = (chunks.shortcut(), header.passes())
+  for done, pass in passes {
+    invariant at + passes[done..].sum(later => header.size_of(later)) == data.size
+    invariant pixels.size == count and opacity.size == count
 
-      for column in 0..columns {
-        place = start + column * pass.x_step
-        (pixels[place], opacity[place]) = chunks.pixel(rows.current(), column)
-      }
-    }
+    prove every later in passes { header.size_of(later) >= 0 }
+    end = at + header.rows(pass) * (1 + header.bytes_for(header.columns(pass)))
+    chunks.read_pass(pass, data[at..end], shortcut, edit pixels, edit opacity)
+    at = end
   }
 
   Image { picture: Picture { width: header.width, height: header.height, pixels }, opacity }
 }
 
+fn Chunks.read_pass(
+  self,
+  pass: Pass,
+  data: [u8],
+  shortcut: Shortcut,
+  edit pixels: [Color],
+  edit opacity: [u8],
+) {
+  proved require pass.left < @header.width,
+    pass.top < @header.height,
+    data.size == @header.size_of(pass)
+  proved require pixels.size == @header.width * @header.height, opacity.size == pixels.size
+  proved require shortcut.suits(@header.kind.channels, @header.depth)
+
+  columns = @header.columns(pass)
+  var rows = Rows.new(@header.bytes_for(columns), @header.bytes_for(1))
+  for number in 0..@header.rows(pass) {
+    invariant rows.size == @header.bytes_for(columns)
+
+    stored = data.chunk(number, 1 + rows.size)
+    if not rows.advance(stored[0], stored[1..]) { fail Problem.bad_pixels }
+    y = pass.top + number * pass.y_step
+    prove y < @header.height
+    start = y * @header.width + pass.left
+    if pass.x_step == 1 and shortcut.read(rows.current(), edit pixels[start..start + columns]) {
+      continue
+    }
+
+    for column in 0..columns {
+      prove pass.left + column * pass.x_step < @header.width
+      place = start + column * pass.x_step
+      (pixels[place], opacity[place]) = @pixel(rows.current(), column)
+    }
+  }
+}
+
 // Returns a way to read whole rows at once, for the common kinds of opaque picture.
 fn Chunks.shortcut(self) -> Shortcut {
+  claim result.suits(@header.kind.channels, @header.depth)
+
   if not @transparency.is_empty() or @header.depth == 16 { return :unavailable }
   match @header.kind {
     :rgb => :rgb
@@ -124,6 +175,8 @@ fn read_chunks(file: [u8]) -> Chunks {
   ("IHDR", first) = next_chunk(edit input) else fail Problem.bad_header
   var chunks = Chunks { header: read_header(first), palette: [], transparency: [], compressed: [] }
   loop {
+    decreases input.remaining()
+
     (name, body) = next_chunk(edit input)
     match name {
       "PLTE" => chunks.palette = body
@@ -156,6 +209,9 @@ fn read_header(body: [u8]) -> Header {
 
 // Returns the color and the opacity of one pixel of a row.
 fn Chunks.pixel(self, row: [u8], column: Int) -> (Color, u8) {
+  require 0 <= column < 1 << 31,
+    (column + 1) * @header.kind.channels * @header.depth <= 8 * row.size
+
   var samples = [0; 4], levels = [u8(0); 4]
   for channel in 0..@header.kind.channels {
     samples[channel] = sample(row, column * @header.kind.channels + channel, @header.depth)
@@ -186,13 +242,18 @@ fn Chunks.opacity_of(self, samples: [Int]) -> u8 {
   0
 }
 
-fn sample(row: [u8], index: Int, depth: Int) -> Int {
+fn sample(row: [u8], index: Size, depth: Depth) -> Int {
+  require (index + 1) * depth <= 8 * row.size
+  claim 0 <= result < 1 << depth
+
   if depth == 16 { return row.load_be16(2 * index) }
   bit = index * depth
   (Int(row[bit / 8]) >> (8 - depth - bit % 8)) & ((1 << depth) - 1)
 }
 
-fn to_eight_bits(value: Int, depth: Int) -> u8 {
+fn to_eight_bits(value: Int, depth: Depth) -> u8 {
+  require 0 <= value < 1 << depth
+
   u8(if depth >= 8 { value >> (depth - 8) } else { value * 255 / ((1 << depth) - 1) })
 }
 

@@ -9,6 +9,9 @@ const widest = 8
 
 type PixelSize = Int where 1 <= it <= widest
 
+// The bits in a sample.
+pub type Depth = Int where it is 1 | 2 | 4 | 8 | 16
+
 // Undoes the filters of one row after another. Each list has room for a vector past the row's end.
 pub type Rows {
   pub readonly size: Size,
@@ -17,26 +20,75 @@ pub type Rows {
   row: List<u8>,
   above: List<u8>,
 }
+  claim @stored.size == @size + widest and @row.size == @stored.size and @above.size == @stored.size
 
 pub fn Rows.new(size: Size, pixel_size: PixelSize) -> Rows {
+  claim result.size == size and result.pixel_size == pixel_size
+  claim every byte in result.current() { byte == 0 }
+
   blank = List.filled(size + widest, u8(0))
   Rows { size, pixel_size, stored: blank, row: blank, above: blank }
 }
 
 pub fn Rows.current(self) -> [u8] { @row[..@size] }
 
+// The PNG standard's guess at a byte, from those to its left, above it and above the left one.
+spec fn guess_for(filter: Int, left: Int, up: Int, corner: Int) -> Int {
+  match filter {
+    1 => left
+    2 => up
+    3 => (left + up) / 2
+    4 => {
+      estimate = left + up - corner
+      (to_left, to_up, to_corner) =
+        ((estimate - left).abs(), (estimate - up).abs(), (estimate - corner).abs())
+      if to_left <= to_up and to_left <= to_corner {
+        left
+      } else if to_up <= to_corner {
+        up
+      } else {
+        corner
+      }
+    }
+    else => 0
+  }
+}
+
+// Each of the first `count` bytes of the row is what's stored, plus the standard's guess.
+spec fn is_unfiltered(
+  row: [u8],
+  count: Int,
+  filter: Int,
+  stored: [u8],
+  above: [u8],
+  step: Int,
+) -> Bool {
+  count <= min(row.size, min(stored.size, above.size)) and every i in 0..count {
+    row[i]
+      == (
+        stored[i]
+          + guess_for(filter, row.get(i - step) else 0, above[i], above.get(i - step) else 0)
+      ) % 256
+  }
+}
+
 // Each byte is stored as its difference from a guess, which is made from the bytes near it.
 // Returns false if there's no such filter.
 pub simd fn Rows.advance(edit self, filter: u8, stored: [u8]) -> Bool {
   require stored.size == @size
+  claim @size == old @size and @pixel_size == old @pixel_size
+  claim result == (filter <= 4)
+  claim if result {
+    is_unfiltered(@row, @size, filter, stored, old @row, @pixel_size)
+  }
 
   swap(edit @row, edit @above)
   match filter {
     0 => @row[..@size].copy_from(stored)
-    1 => @add_guesses(stored, (left, _, _) => left)
+    1 => @add_guesses(1, stored)
     2 => add_above(stored, @above[..@size], edit @row[..@size])
-    3 => @add_guesses(stored, (left, up, _) => (left +% up) >> 1)
-    4 => @add_guesses(stored, (left, up, corner) => paeth(left, up, corner))
+    3 => @add_guesses(3, stored)
+    4 => @add_guesses(4, stored)
     else => return false
   }
 
@@ -50,19 +102,32 @@ inline fn add_above(stored: [u8], above: [u8], edit row: [u8]) {
 }
 
 // Does a pixel at a time. The lanes past its end write bytes that the next pixel then replaces.
-inline fn Rows.add_guesses(edit self, stored: [u8], guess: fn(i16, i16, i16) -> i16) {
+inline fn Rows.add_guesses(edit self, filter: u8, stored: [u8]) {
+  proved require filter is 1 | 3 | 4, stored.size == @size
+  claim @size == old @size and @pixel_size == old @pixel_size
+  claim is_unfiltered(@row, @size, filter, stored, old @above, @pixel_size)
+
   @stored[..@size].copy_from(stored)
   (padded, above, step) = (@stored[..], @above[..], @pixel_size)
   edit row = @row[..]
   var left = [i16(0); widest], corner = [i16(0); widest], at: Size = 0
   while at < stored.size {
+    invariant at == 0 or step <= at < stored.size + step
+    invariant is_unfiltered(row, at, filter, padded, above, step)
+    invariant every k in 0..widest { 0 <= left[k] <= 255 and 0 <= corner[k] <= 255 }
+    invariant every k in 0..step {
+      left[k] == (row.get(at - step + k) else 0) and corner[k] == (above.get(at - step + k) else 0)
+    }
+
+    decreases stored.size + widest - at
+
     (differences, ups) = (padded[at..at + widest], above[at..at + widest])
     edit pixel = row[at..at + widest]
     var up = [i16(0); widest], difference = [i16(0); widest]
     for k in 0..widest { up[k] = i16(ups[k]) }
     for k in 0..widest { difference[k] = i16(differences[k]) }
     for k in 0..widest {
-      left[k] = (difference[k] +% guess(left[k], up[k], corner[k])) & 255
+      left[k] = unfilter(filter, difference[k], left[k], up[k], corner[k])
     }
 
     for k in 0..widest { pixel[k] = u8.wrap(left[k]) }
@@ -71,7 +136,26 @@ inline fn Rows.add_guesses(edit self, stored: [u8], guess: fn(i16, i16, i16) -> 
   }
 }
 
-// Returns the neighbor that's nearest to left + up - corner. All three are bytes, so nothing wraps.
+// The operators only wrap so that they need no guards. For bytes, the result is the exact one.
+inline fn unfilter(filter: u8, difference: i16, left: i16, up: i16, corner: i16) -> i16 {
+  claim if filter is 1 | 3 | 4
+      and 0 <= difference <= 255
+      and 0 <= left <= 255
+      and 0 <= up <= 255
+      and 0 <= corner <= 255 {
+    result == (difference + guess_for(filter, left, up, corner)) % 256
+  }
+
+  guess = match filter {
+    1 => left
+    3 => (left +% up) >> 1
+    else => paeth(left, up, corner)
+  }
+
+  (difference +% guess) & 255
+}
+
+// Returns the neighbor that's nearest to left + up - corner.
 inline fn paeth(left: i16, up: i16, corner: i16) -> i16 {
   threshold = (3 *% corner -% up) -% left
   (low, high) = (min(left, up), max(left, up))
@@ -82,11 +166,20 @@ inline fn paeth(left: i16, up: i16, corner: i16) -> i16 {
 // A vector looks up this many colors at once.
 const short_palette = 64
 
-pub data Palette { depth: Int, colors: List<Color>, channels: [[u8; short_palette]; 3] }
+pub data Palette { depth: Depth, colors: List<Color>, channels: [[u8; short_palette]; 3] }
 
 pub type Shortcut = rgb | rgb_alpha | indexed(Palette) | unavailable
 
-pub fn Shortcut.for_palette(depth: Int, take colors: List<Color>) -> Shortcut {
+pub spec fn Shortcut.suits(self, channels: Int, depth: Depth) -> Bool {
+  match self {
+    :rgb => channels == 3 and depth == 8
+    :rgb_alpha => channels == 4 and depth == 8
+    :indexed(palette) => channels == 1 and palette.depth == depth and depth <= 8
+    :unavailable => true
+  }
+}
+
+pub fn Shortcut.for_palette(depth: Depth, take colors: List<Color>) -> Shortcut {
   first: [Color; short_palette] = array.filled_by(i => colors.get(i) else picture.black)
   channels = [
     array.map(first, color => color.red),
@@ -146,7 +239,10 @@ const unpacked: [[u64; 256]; 3] = array.filled_by(i => array.filled_by(byte => {
   samples
 }))
 
-fn unpack(row: [u8], depth: Int) -> List<u8> {
+fn unpack(row: [u8], depth: Depth) -> List<u8> {
+  require depth < 8
+  claim result.size == row.size * (8 / depth) + 8
+
   (table, step) = (unpacked[depth / 2][..], 8 / depth)
   var samples = List.filled(row.size * step + 8, u8(0))
   for i, byte in row { samples.store_le64(i * step, table[byte]) }
@@ -158,7 +254,12 @@ simd fn Palette.look_up(self, indexes: [u8], edit pixels: [Color]) -> Bool {
 
   simd512.enable()
   var highest = u8(0)
-  for index in indexes { highest = max(highest, index) }
+  for done, index in indexes {
+    invariant every k in 0..done { indexes[k] <= highest }
+
+    highest = max(highest, index)
+  }
+
   if highest >= @colors.size { return false }
   if highest >= short_palette {
     for i, index in indexes { pixels[i] = @colors[index] }
