@@ -127,7 +127,7 @@ fn Chunks.read_pass(
     pass.top < @header.height,
     data.size == @header.size_of(pass)
   proved require pixels.size == @header.width * @header.height, opacity.size == pixels.size
-  proved require shortcut.suits(@header.kind.channels, @header.depth)
+  proved require @can_take(shortcut)
 
   columns = @header.columns(pass)
   var rows = Rows.new(@header.bytes_for(columns), @header.bytes_for(1))
@@ -139,7 +139,8 @@ fn Chunks.read_pass(
     y = pass.top + number * pass.y_step
     prove y < @header.height
     start = y * @header.width + pass.left
-    if pass.x_step == 1 and shortcut.read(rows.current(), edit pixels[start..start + columns]) {
+    if pass.x_step == 1
+        and @read_row(shortcut, rows.current(), edit pixels[start..start + columns]) {
       continue
     }
 
@@ -151,9 +152,65 @@ fn Chunks.read_pass(
   }
 }
 
+// A shortcut gives just what reading each pixel by itself would.
+fn Chunks.read_row(self, shortcut: Shortcut, row: [u8], edit pixels: [Color]) -> Bool {
+  proved require @can_take(shortcut),
+    1 <= pixels.size < 1 << 31,
+    row.size == @header.bytes_for(pixels.size)
+  claim if result {
+    every column, color in pixels { @pixel(row, column) == (color, 255) }
+  }
+
+  is_read = shortcut.read(row, edit pixels)
+  prove if is_read {
+    every column, color in pixels { @pixel(row, column) == (color, 255) }
+  } by {
+    prove every column, color in pixels { @pixel(row, column) == (color, 255) } by {
+      shortcut_is_right(self, shortcut, row, column, color)
+    }
+  }
+
+  is_read
+}
+
+proof fn shortcut_is_right(
+  chunks: Chunks,
+  shortcut: Shortcut,
+  row: [u8],
+  column: Int,
+  color: Color,
+) {
+  require 0 <= column < 1 << 31,
+    (column + 1) * chunks.header.kind.channels * chunks.header.depth <= 8 * row.size
+  require chunks.can_take(shortcut), shortcut.gives(row, column, color)
+  claim chunks.pixel(row, column) == (color, 255) by {
+    cases chunks.header.kind, chunks.header.depth
+  }
+}
+
+spec fn Chunks.can_take(self, shortcut: Shortcut) -> Bool {
+  if shortcut is :unavailable { return true }
+  shortcut.suits(@header.kind.channels, @header.depth)
+    and @transparency.is_empty()
+    and if shortcut is :indexed(palette) {
+      every i, color in palette.colors {
+        if @header.kind is :gray {
+          i < 1 << @header.depth and color == gray(to_eight_bits(i, @header.depth))
+        } else {
+          3 * i + 2 < @palette.size
+            and color == Color {
+              red: @palette[3 * i],
+              green: @palette[3 * i + 1],
+              blue: @palette[3 * i + 2],
+            }
+        }
+      }
+    }
+}
+
 // Returns a way to read whole rows at once, for the common kinds of opaque picture.
 fn Chunks.shortcut(self) -> Shortcut {
-  claim result.suits(@header.kind.channels, @header.depth)
+  claim @can_take(result)
 
   if not @transparency.is_empty() or @header.depth == 16 { return :unavailable }
   match @header.kind {
@@ -245,6 +302,7 @@ fn Chunks.opacity_of(self, samples: [Int]) -> u8 {
 fn sample(row: [u8], index: Size, depth: Depth) -> Int {
   require (index + 1) * depth <= 8 * row.size
   claim 0 <= result < 1 << depth
+  claim if depth <= 8 { result == png_rows.packed_sample(row, index, depth) } by { cases depth }
 
   if depth == 16 { return row.load_be16(2 * index) }
   bit = index * depth

@@ -168,18 +168,31 @@ const short_palette = 64
 
 pub data Palette { depth: Depth, colors: List<Color>, channels: [[u8; short_palette]; 3] }
 
+// `channels` has the first of the colors.
+pub spec fn Palette.is_consistent(self) -> Bool {
+  every i in 0..min(@colors.size, short_palette) {
+    Color { red: @channels[0][i], green: @channels[1][i], blue: @channels[2][i] } == @colors[i]
+  }
+}
+
 pub type Shortcut = rgb | rgb_alpha | indexed(Palette) | unavailable
 
 pub spec fn Shortcut.suits(self, channels: Int, depth: Depth) -> Bool {
   match self {
     :rgb => channels == 3 and depth == 8
     :rgb_alpha => channels == 4 and depth == 8
-    :indexed(palette) => channels == 1 and palette.depth == depth and depth <= 8
+    :indexed(palette) =>
+      channels == 1 and palette.depth == depth and depth <= 8 and palette.is_consistent()
     :unavailable => true
   }
 }
 
 pub fn Shortcut.for_palette(depth: Depth, take colors: List<Color>) -> Shortcut {
+  claim result is :indexed(palette)
+    and palette.depth == depth
+    and palette.colors == colors
+    and palette.is_consistent()
+
   first: [Color; short_palette] = array.filled_by(i => colors.get(i) else picture.black)
   channels = [
     array.map(first, color => color.red),
@@ -190,9 +203,42 @@ pub fn Shortcut.for_palette(depth: Depth, take colors: List<Color>) -> Shortcut 
   :indexed(Palette { depth, colors, channels })
 }
 
+// Samples of up to eight bits are packed from each byte's highest bit down.
+pub spec fn packed_sample(row: [u8], index: Int, depth: Depth) -> Int {
+  byte = row.get(index * depth / 8) else 0
+  if depth >= 8 {
+    byte
+  } else {
+    (Int(byte) >> (8 - depth - (index * depth).floor_mod(8))) % (1 << depth)
+  }
+}
+
+// The pixel in this column is opaque, and has this color.
+pub spec fn Shortcut.gives(self, row: [u8], column: Int, color: Color) -> Bool {
+  match self {
+    :rgb => row.get(3 * column) == color.red
+      and row.get(3 * column + 1) == color.green
+      and row.get(3 * column + 2) == color.blue
+    :rgb_alpha => row.get(4 * column) == color.red
+      and row.get(4 * column + 1) == color.green
+      and row.get(4 * column + 2) == color.blue
+      and row.get(4 * column + 3) == 255
+    :indexed(palette) => palette.colors.get(packed_sample(row, column, palette.depth)) == color
+    :unavailable => false
+  }
+}
+
 // Reads a row's pixels. Returns false if they have to be read one at a time, which includes any row
 // with a pixel that's transparent or isn't in the palette.
 pub fn Shortcut.read(self, row: [u8], edit pixels: [Color]) -> Bool {
+  proved require if self is :indexed(palette) {
+    palette.is_consistent() and pixels.size * palette.depth <= 8 * row.size
+  }
+
+  claim if result {
+    every column, color in pixels { @gives(row, column, color) }
+  }
+
   match self {
     :rgb => read_rgb(row, edit pixels)
     :rgb_alpha => read_rgb_alpha(row, edit pixels)
@@ -217,6 +263,9 @@ simd fn read_rgb(row: [u8], edit pixels: [Color]) -> Bool {
 
 simd fn read_rgb_alpha(row: [u8], edit pixels: [Color]) -> Bool {
   require row.size == 4 * pixels.size
+  claim if result {
+    every column, color in pixels { Shortcut.rgb_alpha.gives(row, column, color) }
+  }
 
   simd512.enable()
   var least = u8(255)
@@ -239,18 +288,43 @@ const unpacked: [[u64; 256]; 3] = array.filled_by(i => array.filled_by(byte => {
   samples
 }))
 
+proof fn table_unpacks(depth: Depth, byte: u8, k: Int) {
+  require depth < 8, 0 <= k < 8 / depth
+  claim u8.wrap(unpacked[depth / 2][byte] >> (8 * k))
+      == (Int(byte) >> (8 - depth * (k + 1))) % (1 << depth) by {
+    cases depth, k
+  }
+}
+
 fn unpack(row: [u8], depth: Depth) -> List<u8> {
   require depth < 8
   claim result.size == row.size * (8 / depth) + 8
+  claim every i in 0..row.size * (8 / depth) { result[i] == packed_sample(row, i, depth) }
 
   (table, step) = (unpacked[depth / 2][..], 8 / depth)
   var samples = List.filled(row.size * step + 8, u8(0))
-  for i, byte in row { samples.store_le64(i * step, table[byte]) }
+  for i, byte in row {
+    invariant samples.size == row.size * step + 8
+    invariant every k in 0..i * step { samples[k] == packed_sample(row, k, depth) }
+
+    samples.store_le64(i * step, table[byte])
+    prove every k in 0..step { samples[i * step + k] == u8.wrap(table[byte] >> (8 * k)) }
+    prove every k in 0..step {
+      samples[i * step + k] == packed_sample(row, i * step + k, depth)
+    } by {
+      table_unpacks(depth, byte, k)
+      cases depth
+    }
+  }
+
   samples
 }
 
 simd fn Palette.look_up(self, indexes: [u8], edit pixels: [Color]) -> Bool {
   require indexes.size == pixels.size
+  claim if result and @is_consistent() {
+    every i, color in pixels { @colors.get(indexes[i]) == color }
+  }
 
   simd512.enable()
   var highest = u8(0)
