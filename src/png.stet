@@ -321,21 +321,44 @@ pub fn encode(source: Picture) -> List<u8> {
   header.put_be32(u32(source.height))
   header.extend([8, Kind.rgb.code, 0, 0, 0])
 
-  // Rows aren't filtered, since tiles repeat exactly and compress best as they are.
+  var file = copy signature[..]
+  put_chunk(edit file, "IHDR", header)
+  for piece in gzip.compress(rows_of(source), :zlib).chunks(1 << 20) {
+    put_chunk(edit file, "IDAT", piece)
+  }
+
+  put_chunk(edit file, "IEND", [])
+  file
+}
+
+// Rows aren't filtered, since tiles repeat exactly and compress best as they are.
+fn rows_of(source: Picture) -> List<u8> {
+  claim result.size == (1 + 3 * source.width) * source.height
+  claim every y in 0..source.height { holds_row(result, source, y) }
+
   stride = 1 + 3 * source.width
   var data = List.filled(stride * source.height, u8(0))
   for y in 0..source.height {
+    invariant data.size == stride * source.height
+    invariant every done in 0..y { holds_row(data, source, done) }
+    invariant every at in stride * y..data.size { data[at] == 0 }
+
     png_rows.write_rgb(
       source.pixels.chunk(y, source.width),
       edit data[stride * y + 1..stride * (y + 1)],
     )
   }
 
-  var file = copy signature[..]
-  put_chunk(edit file, "IHDR", header)
-  for piece in gzip.compress(data, :zlib).chunks(1 << 20) { put_chunk(edit file, "IDAT", piece) }
-  put_chunk(edit file, "IEND", [])
-  file
+  data
+}
+
+// A row is its filter's number, which is 0, and then each pixel's red, green and blue.
+spec fn holds_row(data: [u8], source: Picture, y: Int) -> Bool {
+  start = (1 + 3 * source.width) * y
+  data.get(start) == 0 and every x in 0..source.width {
+    (color, at) = (source.pixel(x, y), start + 1 + 3 * x)
+    data.get(at) == color.red and data.get(at + 1) == color.green and data.get(at + 2) == color.blue
+  }
 }
 
 fn put_chunk(edit file: List<u8>, name: Str, body: [u8]) {

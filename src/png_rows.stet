@@ -351,6 +351,9 @@ simd fn Palette.look_up(self, indexes: [u8], edit pixels: [Color]) -> Bool {
 
 pub simd fn write_rgb(pixels: [Color], edit row: [u8]) {
   require row.size == 3 * pixels.size
+  claim every i, color in pixels {
+    row[3 * i] == color.red and row[3 * i + 1] == color.green and row[3 * i + 2] == color.blue
+  }
 
   simd512.enable()
   for i in 0..pixels.size {

@@ -45,9 +45,17 @@ pub fn Source.of(take image: Image) -> Source {
   }
 }
 
-pub fn Source.columns(self) -> Int { @picture.width / side }
+pub fn Source.columns(self) -> Int {
+  claim 8 * result == @picture.width
 
-pub fn Source.rows(self) -> Int { @picture.height / side }
+  @picture.width / side
+}
+
+pub fn Source.rows(self) -> Int {
+  claim 8 * result == @picture.height
+
+  @picture.height / side
+}
 
 // On a transparent layer, a mark is anything that was painted, even in black. In any other mask,
 // it's whatever isn't black.

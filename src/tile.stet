@@ -10,7 +10,11 @@ pub const side = 8
 pub type Spot = Int where 0 <= it < 64
 
 // Returns the spot of a picture's pixel within its cell.
-pub fn spot_at(x: Size, y: Size) -> Spot { y % side * side + x % side }
+pub fn spot_at(x: Size, y: Size) -> Spot {
+  claim result % 8 == x % 8 and result / 8 == y % 8
+
+  y % side * side + x % side
+}
 
 pub const edge_spots =
   List.filled_by(64, spot => spot).filter(spot => spot % side is 0 | 7 or spot / side is 0 | 7)
@@ -20,7 +24,12 @@ pub type Tile = u64
 
 pub fn bit_for(spot: Spot) -> Tile { u64(1) << (63 - spot) }
 
-pub fn has_ink(tile: Tile, spot: Spot) -> Bool { (tile & bit_for(spot)) != 0 }
+pub fn has_ink(tile: Tile, spot: Spot) -> Bool {
+  // A tile is a byte for each row, top row first, and a row's highest bit is its leftmost pixel.
+  claim result == ((tile.be_bytes()[spot / 8] >> (7 - spot % 8)) % 2 == 1) by { cases spot }
+
+  (tile & bit_for(spot)) != 0
+}
 
 pub data Flip { horizontal: Bool = false, vertical: Bool = false }
 
