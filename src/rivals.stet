@@ -175,7 +175,7 @@ type Seekers {
   amounts: [u32; seekers_per_task] = [0; seekers_per_task],
   least_scores: [i32; seekers_per_task] = [i32.max_value(); seekers_per_task],
   hurdles: [Hurdle; seekers_per_task] = [[0, 0]; seekers_per_task],
-  queries: [Query; seekers_per_task] = [Query {}; seekers_per_task],
+  queries: [Query; seekers_per_task] = [search.no_query; seekers_per_task],
   sketches: [QuerySketch; seekers_per_task] = [QuerySketch {}; seekers_per_task],
   positions: [u32; seekers_per_task] = [0; seekers_per_task],
   shortlists: [Shortlist; seekers_per_task] = [Shortlist.new(); seekers_per_task],

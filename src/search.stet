@@ -8,13 +8,16 @@
 // Each tile has two lanes side by side, which work on two of its parts. That takes half as many
 // loads of the demand as a lane for each tile would.
 //
-// A sum here has at most 64 products of two bytes, so none of the wrapping operators ever wraps.
+// The wrapping operators and clamps are there to get single instructions. The claims compare each
+// step with exact arithmetic, which shows that none of them ever takes effect.
+
+part proofs/search
 
 import cpu/simd512
 import ./array
 import ./demand { Demand }
 import ./shade { Plane }
-import ./tile { Tile, side }
+import ./tile { Pose, Tile, side }
 
 pub const lanes = 16
 
@@ -41,7 +44,62 @@ const offset = 2
 
 // A folded demand. Each half of a word has four signed bytes of one part. Each half of a correction
 // cancels `offset` in one part.
-pub data Query { words: [u64; 8] = [0; 8], corrections: [u64; 2] = [0; 2], weight: F32 = 0.0 }
+pub type Query {
+  words: [u64; 8] = [0; 8],
+  corrections: [u64; 2] = [0; 2],
+  pub readonly weight: F32 = 0.0,
+}
+  claim every part in 0..4 {
+    i32.wrap(half_of(@corrections[part / 2], part % 2)) == -2 * total_level(@words, part)
+  }
+
+pub const no_query = Query {}
+
+// One of the 16 numbers in a part of the rounded pull.
+pub spec fn Query.level(self, part: Part, i: Place) -> Int { level_in(@words, part, i) }
+
+pub type Part = Int where 0 <= it < 4
+pub type Place = Int where 0 <= it < 16
+
+// Half of one of the 16 numbers in a part of a tile's fold, with +1 for ink and -1 for paper.
+pub spec fn half_fold(pattern: Tile, part: Part, i: Place) -> Int {
+  opaque
+
+  claim -2 <= result <= 2
+
+  (x, y) = (i % 4, i / 4)
+  (top_left, top_right) = (ink_at(pattern, x, y), ink_at(pattern, 7 - x, y))
+  (low_left, low_right) = (ink_at(pattern, x, 7 - y), ink_at(pattern, 7 - x, 7 - y))
+  match part {
+    0 => top_left + top_right + low_left + low_right - 2
+    1 => top_left - top_right + low_left - low_right
+    2 => top_left + top_right - low_left - low_right
+    else => top_left - top_right - low_left + low_right
+  }
+}
+
+pub spec fn ink_at(pattern: Tile, x: Int, y: Int) -> Int {
+  Int(0 <= 8 * y + x < 64 and tile.has_ink(pattern, 8 * y + x))
+}
+
+// The dot product of one part of the pull with the same part of a tile.
+pub spec fn Query.part_with(self, pattern: Tile, part: Part) -> Int {
+  @row_with(pattern, part, 0)
+    + @row_with(pattern, part, 1)
+    + @row_with(pattern, part, 2)
+    + @row_with(pattern, part, 3)
+}
+
+pub spec fn Query.row_with(self, pattern: Tile, part: Part, y: Part) -> Int {
+  opaque
+
+  claim -1024 <= result <= 1024
+
+  @level(part, 4 * y) * half_fold(pattern, part, 4 * y)
+    + @level(part, 4 * y + 1) * half_fold(pattern, part, 4 * y + 1)
+    + @level(part, 4 * y + 2) * half_fold(pattern, part, 4 * y + 2)
+    + @level(part, 4 * y + 3) * half_fold(pattern, part, 4 * y + 3)
+}
 
 // Returns where a folded number is among a Query's bytes.
 fn byte_for(number: Int) -> Int {
@@ -52,13 +110,59 @@ fn number_at(byte: Int) -> Int {
   byte / 32 * 32 + byte / 4 % 2 * 16 + byte % 32 / 8 * 4 + byte % 4
 }
 
+// How well a tile suits the pull as it stands.
+pub spec fn Query.agreement_with(self, pattern: Tile) -> Int {
+  @part_with(pattern, 0) + @part_with(pattern, 1) + @part_with(pattern, 2) + @part_with(pattern, 3)
+}
+
+pub spec fn Query.best_agreement(self, pattern: Tile) -> Int {
+  claim 0 <= result <= 16_384
+
+  best_of(
+    @part_with(pattern, 0),
+    @part_with(pattern, 1),
+    @part_with(pattern, 2),
+    @part_with(pattern, 3),
+  )
+}
+
+// Four parts give the agreement of the best of all eight poses.
+pub proof fn best_pose_is_found(query: Query, pattern: Tile) {
+  claim every pose: Pose {
+    query.agreement_with(pose.apply(pattern)) <= query.best_agreement(pattern)
+  } by {
+    posing_changes_signs(query, pattern, pose)
+  }
+
+  claim any pose: Pose {
+    query.agreement_with(pose.apply(pattern)) == query.best_agreement(pattern)
+  } by {
+    (a, b) = (query.part_with(pattern, 0), query.part_with(pattern, 1))
+    (c, d) = (query.part_with(pattern, 2), query.part_with(pattern, 3))
+    horizontal = (a - b).abs() + (c - d).abs() > (a + b).abs() + (c + d).abs()
+    (top, low) = if horizontal { (a - b, c - d) } else { (a + b, c + d) }
+    best = Pose {
+      flip: tile.Flip { horizontal, vertical: (top < 0) != (low < 0) },
+      is_inverted: top < 0,
+    }
+
+    posing_changes_signs(query, pattern, best)
+    prove query.agreement_with(best.apply(pattern)) == query.best_agreement(pattern)
+  }
+}
+
+// What a tile costs in its best pose.
+pub spec fn Query.cost_of(self, pattern: Tile, energy: F32) -> F32 {
+  energy * @weight - F32(i32(@best_agreement(pattern)))
+}
+
 // Scales a demand so that its pull fills a byte, which doesn't change the order of its costs.
 // Rounding may, so a search can choose the second of two tiles that cost nearly the same.
 pub simd fn Query.of(wanted: Demand) -> Query {
   simd512.enable()
 
   parts = fold(wanted.pull)
-  var sizes = [F32(0); 64], levels = [i32(0); 64], bytes = [u8(0); 64]
+  var sizes = [F32(0); 64], levels = [i32(0); 64]
   for k in 0..64 { sizes[k] = parts[k].abs() }
   largest = demand.largest(sizes)
   scale: F32 = if largest > 1e-20 { 127.0 / largest } else { 1.0 }
@@ -66,9 +170,17 @@ pub simd fn Query.of(wanted: Demand) -> Query {
     levels[k] = i32((parts[k] * scale).round().to_int_clamped(-127, 127))
   }
 
-  for k in 0..64 { bytes[k] = u8.wrap(levels[number_at(k)]) }
+  Query.of_levels(levels, wanted.weight * scale)
+}
 
-  var halves = [u32(0); 16], words = [u64(0); 8], corrections = [u64(0); 2]
+inline fn Query.of_levels(levels: [i32; 64], weight: F32) -> Query {
+  proved require every level in levels { -127 <= level <= 127 }
+  claim every part in 0..4 {
+    every i in 0..16 { result.level(part, i) == levels[16 * part + i] }
+  }
+
+  var bytes = [u8(0); 64], halves = [u32(0); 16], words = [u64(0); 8], totals = [u32(0); 4]
+  for k in 0..64 { bytes[k] = u8.wrap(levels[number_at(k)]) }
   for k in 0..16 {
     halves[k] = u32(bytes[4 * k])
       | (u32(bytes[4 * k + 1]) << 8)
@@ -76,17 +188,30 @@ pub simd fn Query.of(wanted: Demand) -> Query {
       | (u32(bytes[4 * k + 3]) << 24)
   }
 
-  for k in 0..8 {
-    words[k] = u64(halves[2 * k]) | (u64(halves[2 * k + 1]) << 32)
+  prove every k in 0..16 {
+    every x in 0..4 { signed_byte(halves[k], x) == levels[number_at(4 * k + x)] }
+  }
+
+  for k in 0..8 { words[k] = joined(halves[2 * k], halves[2 * k + 1]) }
+  prove every part in 0..4 {
+    every i in 0..16 { level_in(words, part, i) == levels[16 * part + i] }
   }
 
   for part in 0..4 {
+    invariant every done in 0..part { i32.wrap(totals[done]) == -2 * total_level(words, done) }
+
     var total = i32(0)
     for k in 0..16 { total = total +% levels[16 * part + k] }
-    corrections[part / 2] |= u64(u32.wrap(total *% -offset)) << (32 * (part % 2))
+    totals[part] = u32.wrap(total *% -offset)
   }
 
-  Query { words, corrections, weight: wanted.weight * scale }
+  Query { words, corrections: [joined(totals[0], totals[1]), joined(totals[2], totals[3])], weight }
+}
+
+inline fn joined(low: u32, high: u32) -> u64 {
+  claim half_of(result, 0) == low and half_of(result, 1) == high
+
+  u64(low) | (u64(high) << 32)
 }
 
 // Returns the rounded pull, still folded.
@@ -107,21 +232,32 @@ const from_left: [u32; 16] =
 const from_right: [u32; 16] = array.map(from_left, word => word.swap_bytes())
 
 pub inline fn fold_tiles(tiles: [Tile; lanes]) -> Rows {
-  offsets: u32 = offset * 0x0101_0101
+  claim are_folded(result, tiles)
+
   var tops = [u32(0); lanes], lows = [u32(0); lanes], rows = [[u32(0); lanes]; 16]
   for k in 0..lanes {
     (tops[k], lows[k]) = (u32(tiles[k] >> 32), u32.wrap(tiles[k]))
   }
 
   for y in 0..4 {
+    invariant every row in 0..16 {
+      every t in 0..lanes {
+        if row % 4 < y { is_folded_row(rows[row][t], tiles[t], row / 4, row % 4) }
+      }
+    }
+
     for k in 0..lanes {
-      (top, low) = (tops[k] >> (24 - 8 * y), lows[k] >> (8 * y))
-      (top_left, top_right) = (from_left[(top >> 4) & 15], from_right[top & 15])
-      (low_left, low_right) = (from_left[(low >> 4) & 15], from_right[low & 15])
-      rows[y][k] = (top_left +% top_right) +% (low_left +% low_right)
-      rows[4 + y][k] = offsets +% (top_left +% low_left) -% (top_right +% low_right)
-      rows[8 + y][k] = offsets +% (top_left +% top_right) -% (low_left +% low_right)
-      rows[12 + y][k] = offsets +% (top_left +% low_right) -% (top_right +% low_left)
+      invariant every row in 0..16 {
+        every t in 0..lanes {
+          if row % 4 < y or (row % 4 == y and t < k) {
+            is_folded_row(rows[row][t], tiles[t], row / 4, row % 4)
+          }
+        }
+      }
+
+      parts = fold_row(tops[k], lows[k], y)
+      proof row_is_folded(tiles[k], y)
+      (rows[y][k], rows[4 + y][k], rows[8 + y][k], rows[12 + y][k]) = parts
     }
   }
 
@@ -137,8 +273,26 @@ pub inline fn fold_tiles(tiles: [Tile; lanes]) -> Rows {
   paired
 }
 
+// Returns one row of each of the four parts, given a tile's top and bottom halves.
+inline fn fold_row(tops: u32, lows: u32, y: Part) -> (u32, u32, u32, u32) {
+  offsets: u32 = offset * 0x0101_0101
+  (top, low) = (tops >> (24 - 8 * y), lows >> (8 * y))
+  (top_left, top_right) = (from_left[(top >> 4) & 15], from_right[top & 15])
+  (low_left, low_right) = (from_left[(low >> 4) & 15], from_right[low & 15])
+  (
+    (top_left +% top_right) +% (low_left +% low_right),
+    offsets +% (top_left +% low_left) -% (top_right +% low_right),
+    offsets +% (top_left +% top_right) -% (low_left +% low_right),
+    offsets +% (top_left +% low_right) -% (top_right +% low_left),
+  )
+}
+
 // Adds the four products of each lane's unsigned and signed bytes to its sum, in one instruction.
 pub inline fn add_products(edit sums: [i32; lanes], unsigned: [u32; lanes], signed: [u32; lanes]) {
+  claim every k in 0..lanes {
+    sums[k] == (old sums)[k] +% i32(products(unsigned[k], signed[k]))
+  }
+
   var a = [u8(0); 4 * lanes], b = [i8(0); 4 * lanes]
   for k in 0..4 * lanes { a[k] = u8.wrap(unsigned[k / 4] >> (8 * (k % 4))) }
   for k in 0..4 * lanes { b[k] = i8.wrap(signed[k / 4] >> (8 * (k % 4))) }
@@ -153,6 +307,8 @@ pub inline fn add_products(edit sums: [i32; lanes], unsigned: [u32; lanes], sign
 // This is `add_products` for a row of tiles. Their bytes are at most 4, so the mask changes
 // nothing, but it shows that two products fit in 16 bits.
 inline fn plain_add_row(edit sums: [i32; lanes], row: [u32; lanes], signed: [u32; lanes]) {
+  claim have_added(sums, old sums, row, signed)
+
   var small = [u32(0); lanes]
   for k in 0..lanes { small[k] = row[k] & 0x0707_0707 }
   add_products(edit sums, small, signed)
@@ -162,6 +318,7 @@ inline fn plain_add_row(edit sums: [i32; lanes], row: [u32; lanes], signed: [u32
 // products in pairs takes half as long as widening each one.
 inline fn add_row(edit sums: [i32; lanes], row: [u32; lanes], signed: [u32; lanes]) {
   claim same as plain_add_row
+  claim have_added(sums, old sums, row, signed)
 
   if has_avx512() { return plain_add_row(edit sums, row, signed) }
   var small = [u32(0); lanes], a = [u8(0); 4 * lanes], b = [i8(0); 4 * lanes]
@@ -182,6 +339,8 @@ inline fn add_row(edit sums: [i32; lanes], row: [u32; lanes], signed: [u32; lane
 }
 
 inline fn repeat_halves(word: u64) -> [u32; lanes] {
+  claim every k in 0..lanes { result[k] == half_of(word, k % 2) }
+
   words = [word; lanes / 2]
   var halves = [u32(0); lanes]
   for k in 0..lanes { halves[k] = u32.wrap(words[k / 2] >> (32 * (k % 2))) }
@@ -193,26 +352,55 @@ pub type Pairs = [i16; 2 * lanes]
 
 // Returns each tile's dot product with the query: its first two parts, and then its last two.
 pub inline fn Query.parts(self, rows: Rows) -> [Pairs; 2] {
+  claim every tiles: [Tile; lanes] {
+    if are_folded(rows, tiles) {
+      every pair in 0..2 {
+        every k in 0..2 * lanes {
+          result[pair][k] == @part_with(tiles[k / 2], 2 * pair + k % 2)
+        }
+      }
+    }
+  }
+
   var parts = [[i16(0); 2 * lanes]; 2]
-  for pair in 0..2 {
-    corrections = repeat_halves(@corrections[pair])
-    var first = [i32(0); lanes], second = [i32(0); lanes]
-    for k in 0..lanes {
-      (first[k], second[k]) = (i32.wrap(corrections[k]), i32.wrap(corrections[k]))
+  for pair in 0..2 { parts[pair] = @pair_of_parts(rows, pair) }
+  parts
+}
+
+inline fn Query.pair_of_parts(self, rows: Rows, pair: Int) -> Pairs {
+  require 0 <= pair < 2
+  claim every tiles: [Tile; lanes] {
+    if are_folded(rows, tiles) {
+      every k in 0..2 * lanes { result[k] == @part_with(tiles[k / 2], 2 * pair + k % 2) }
+    }
+  }
+
+  corrections = repeat_halves(@corrections[pair])
+  var first = [i32(0); lanes], second = [i32(0); lanes], parts = [i16(0); 2 * lanes]
+  for k in 0..lanes {
+    (first[k], second[k]) = (i32.wrap(corrections[k]), i32.wrap(corrections[k]))
+  }
+
+  for y in 0..4 {
+    invariant every tiles: [Tile; lanes] {
+      if are_folded(rows, tiles) {
+        every k in 0..lanes {
+          first[k] == @sum_before(tiles[member_at(0, k)], 2 * pair + k % 2, y)
+            and second[k] == @sum_before(tiles[member_at(1, k)], 2 * pair + k % 2, y)
+        }
+      }
     }
 
-    for y in 0..4 {
-      words = repeat_halves(@words[4 * pair + y])
-      add_row(edit first, rows[8 * pair + 2 * y], words)
-      add_row(edit second, rows[8 * pair + 2 * y + 1], words)
-    }
+    words = repeat_halves(@words[4 * pair + y])
+    add_row(edit first, rows[8 * pair + 2 * y], words)
+    add_row(edit second, rows[8 * pair + 2 * y + 1], words)
+    proof rows_add_up(self, rows, pair, y)
+  }
 
-    // A part is 16 products of at most 2 * 127, so the clamp never takes effect. It makes this the
-    // single instruction packssdw.
-    for k in 0..2 * lanes {
-      sum = if k % 8 < 4 { first[k / 8 * 4 + k % 4] } else { second[k / 8 * 4 + k % 4] }
-      parts[pair][k] = i16(sum.clamp(-32_768, 32_767))
-    }
+  // The clamp never takes effect, but it makes this the single instruction packssdw.
+  for k in 0..2 * lanes {
+    sum = if k % 8 < 4 { first[k / 8 * 4 + k % 4] } else { second[k / 8 * 4 + k % 4] }
+    parts[k] = i16(sum.clamp(-32_768, 32_767))
   }
 
   parts
@@ -220,8 +408,24 @@ pub inline fn Query.parts(self, rows: Rows) -> [Pairs; 2] {
 
 // Returns each tile's cost in its best pose, of the eight that give the four parts their signs.
 pub inline fn Query.costs(self, rows: Rows, energies: [F32; lanes]) -> [F32; lanes] {
-  parts = @parts(rows)
-  var as_is = [i32(0); lanes], mirrored = [i32(0); lanes], costs = [F32(0); lanes]
+  claim every tiles: [Tile; lanes] {
+    if are_folded(rows, tiles) {
+      every k in 0..lanes { identical(result[k], @cost_of(tiles[k], energies[k])) }
+    }
+  }
+
+  agreements = best_agreements(@parts(rows))
+  var costs = [F32(0); lanes]
+  for k in 0..lanes { costs[k] = energies[k] * @weight - F32(agreements[k]) }
+  costs
+}
+
+inline fn best_agreements(parts: [Pairs; 2]) -> [i32; lanes] {
+  claim every k in 0..lanes {
+    result[k] == best_of(parts[0][2 * k], parts[0][2 * k + 1], parts[1][2 * k], parts[1][2 * k + 1])
+  }
+
+  var as_is = [i32(0); lanes], mirrored = [i32(0); lanes]
   for pair in 0..2 {
     var sums = [i32(0); lanes], differences = [i32(0); lanes]
     add_pair_products(edit sums, parts[pair], [1; 2 * lanes])
@@ -232,17 +436,19 @@ pub inline fn Query.costs(self, rows: Rows, energies: [F32; lanes]) -> [F32; lan
     }
   }
 
-  for k in 0..lanes {
-    costs[k] = energies[k] * @weight - F32(max(as_is[k], mirrored[k]))
-  }
-
-  costs
+  for k in 0..lanes { as_is[k] = max(as_is[k], mirrored[k]) }
+  as_is
 }
 
 const plus_and_minus: Pairs = array.filled_by(k => i16(1 - k % 2 * 2))
 
 // Adds the dot product of each tile's two pairs to its sum, in one instruction.
 pub inline fn add_pair_products(edit sums: [i32; lanes], a: Pairs, b: Pairs) {
+  claim every k in 0..lanes {
+    exact = (old sums)[k] + a[2 * k] * b[2 * k] + a[2 * k + 1] * b[2 * k + 1]
+    if -(1 << 31) <= exact < 1 << 31 { sums[k] == exact }
+  }
+
   for k in 0..lanes {
     sums[k] = sums[k] +% (i32(a[2 * k]) * i32(b[2 * k]) +% i32(a[2 * k + 1]) * i32(b[2 * k + 1]))
   }
