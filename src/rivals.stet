@@ -176,7 +176,7 @@ type Seekers {
   least_scores: [i32; seekers_per_task] = [i32.max_value(); seekers_per_task],
   hurdles: [Hurdle; seekers_per_task] = [[0, 0]; seekers_per_task],
   queries: [Query; seekers_per_task] = [search.no_query; seekers_per_task],
-  sketches: [QuerySketch; seekers_per_task] = [QuerySketch {}; seekers_per_task],
+  sketches: [QuerySketch; seekers_per_task] = [sketch.no_sketch; seekers_per_task],
   positions: [u32; seekers_per_task] = [0; seekers_per_task],
   shortlists: [Shortlist; seekers_per_task] = [Shortlist.new(); seekers_per_task],
   count: Int where 0 <= it <= seekers_per_task = 0,
@@ -196,7 +196,7 @@ fn Seekers.add(edit self, position: u32, query: Query, outline: QuerySketch, kno
 inline fn Seekers.set_limit(edit self, seat: Seat) {
   limit = @shortlists[seat].limit
   @hurdles[seat] = hurdle_for(@queries[seat], limit)
-  @least_scores[seat] = @sketches[seat].score_for(@queries[seat], limit)
+  @least_scores[seat] = @sketches[seat].score_for(limit)
 }
 
 // Works outward from the block `home`, since the sooner good tiles are found, the more of the

@@ -47,11 +47,15 @@ const offset = 2
 pub type Query {
   words: [u64; 8] = [0; 8],
   corrections: [u64; 2] = [0; 2],
-  pub readonly weight: F32 = 0.0,
+  pub readonly weight: Weight = 0.0,
 }
   claim every part in 0..4 {
     i32.wrap(half_of(@corrections[part / 2], part % 2)) == -2 * total_level(@words, part)
   }
+
+// These ranges are far wider than any real value, and keep the floats in the proofs finite.
+pub type Weight = F32 where 0.0 <= it <= 1e33
+pub type Energy = F32 where 0.0 <= it <= 1000.0
 
 pub const no_query = Query {}
 
@@ -173,7 +177,7 @@ pub simd fn Query.of(wanted: Demand) -> Query {
   Query.of_levels(levels, wanted.weight * scale)
 }
 
-inline fn Query.of_levels(levels: [i32; 64], weight: F32) -> Query {
+inline fn Query.of_levels(levels: [i32; 64], weight: Weight) -> Query {
   proved require every level in levels { -127 <= level <= 127 }
   claim every part in 0..4 {
     every i in 0..16 { result.level(part, i) == levels[16 * part + i] }
@@ -215,10 +219,14 @@ inline fn joined(low: u32, high: u32) -> u64 {
 }
 
 // Returns the rounded pull, still folded.
-pub inline fn Query.levels(self) -> Plane {
-  var bytes = [i8(0); 64], levels = [F32(0); 64]
+pub inline fn Query.levels(self) -> [i32; 64] {
+  claim every part in 0..4 {
+    every i in 0..16 { result[16 * part + i] == @level(part, i) }
+  }
+
+  var bytes = [i8(0); 64], levels = [i32(0); 64]
   for k in 0..64 { bytes[k] = i8.wrap(@words[k / 8] >> (8 * (k % 8))) }
-  for k in 0..64 { levels[k] = F32(i32(bytes[byte_for(k)])) }
+  for k in 0..64 { levels[k] = i32(bytes[byte_for(k)]) }
   levels
 }
 

@@ -4,15 +4,20 @@
 // A tile's sketch is how much it has of four smooth shapes, one for each part of its fold. A
 // demand's pull is split into some amount of each shape, and a rest. No tile can agree with the
 // shapes by more than its sketch says, or with the rest by more than the sum of the rest's sizes.
-// That holds for any split, so the choice of one only affects the speed.
+// That holds for any split, so the choice of one only affects the speed. So floats choose it,
+// and the floor is then worked out in whole numbers, for which that's proved.
+
+part proofs/sketch
 
 import parallel
 import cpu/simd512
 import ./array
 import ./demand
-import ./search { Query }
+import ./search {
+  Energy, Part, Place, Query, Weight, half_fold, products, signed_byte, unsigned_byte,
+}
 import ./shade { Plane }
-import ./tile { Tile, side }
+import ./tile { Pose, Tile, side }
 
 // How a shape runs from a tile's edge to its middle, if it's the same on the far side or opposite.
 const even_profile: [F32; 4] = [0.7, 0.9, 1.0, 1.0]
@@ -38,6 +43,11 @@ const shape_squares: [F32; 4] = array.map(shapes, shape => demand.dot(shape, sha
 
 expect shapes.all(shape => demand.sum(array.map(shape, level => level.abs())) <= 255.0)
 
+// The top left quarter of each shape, in whole numbers. The other quarters mirror it.
+const quarters: [[i32; 16]; 4] = array.map(shapes, shape => array.filled_by(i => {
+  i32((2.0 * shape[i / 4 * side + i % 4]).to_int_clamped(0, 15))
+}))
+
 // A floor is counted in whole steps, with this many to one unit of a tile's energy.
 const steps_per_energy: F32 = 80.0
 
@@ -52,30 +62,107 @@ inline fn amounts_in(plane: Plane) -> [F32; 4] {
 }
 
 // `amounts` has the size of each of the four, in a byte.
-pub data TileSketch { amounts: u32, energy: F32 }
-
-pub simd fn TileSketch.of(pattern: Tile) -> TileSketch {
-  simd512.enable()
-
-  TileSketch { amounts: pack(amounts_in(demand.signs(pattern))), energy: demand.energy(pattern) }
+pub type TileSketch {
+  pub readonly tile: Tile,
+  pub readonly amounts: u32,
+  pub readonly energy: Energy,
 }
-
-inline fn pack(amounts: [F32; 4]) -> u32 {
-  var word = u32(0)
-  for part in 0..4 {
-    word |= u32(amounts[part].abs().to_int_clamped(0, 255)) << (8 * part)
+  claim every part in 0..4 {
+    unsigned_byte(@amounts, part) == amount_in(@tile, part, 16).abs()
   }
 
+pub simd fn TileSketch.of(pattern: Tile) -> TileSketch {
+  claim result.tile == pattern
+
+  simd512.enable()
+  halves = half_folds(pattern)
+  var amounts = [i32(0); 4]
+  for part in 0..4 {
+    invariant every done in 0..part { amounts[done] == amount_in(pattern, done, 16) }
+
+    var amount = i32(0)
+    for i in 0..16 {
+      invariant amount == amount_in(pattern, part, i)
+
+      amount += quarters[part][i] * halves[part][i]
+    }
+
+    amounts[part] = amount
+  }
+
+  proof amounts_fit_in_bytes(pattern)
+  TileSketch { tile: pattern, amounts: pack_sizes(amounts), energy: demand.energy(pattern) }
+}
+
+type HalfFold = i32 where -2 <= it <= 2
+
+inline fn half_folds(pattern: Tile) -> [[HalfFold; 16]; 4] {
+  claim every part in 0..4 {
+    every i in 0..16 { result[part][i] == half_fold(pattern, part, i) }
+  }
+
+  var halves: [[HalfFold; 16]; 4] = [[0; 16]; 4]
+  for i in 0..16 {
+    invariant every part in 0..4 {
+      every done in 0..i { halves[part][done] == half_fold(pattern, part, done) }
+    }
+
+    (x, y) = (i % 4, i / 4)
+    (top_left, top_right) = (ink_at(pattern, x, y), ink_at(pattern, 7 - x, y))
+    (low_left, low_right) = (ink_at(pattern, x, 7 - y), ink_at(pattern, 7 - x, 7 - y))
+    halves[0][i] = top_left + top_right + low_left + low_right - 2
+    halves[1][i] = top_left - top_right + low_left - low_right
+    halves[2][i] = top_left + top_right - low_left - low_right
+    halves[3][i] = top_left - top_right - low_left + low_right
+    prove every part in 0..4 { halves[part][i] == half_fold(pattern, part, i) } by {
+      unfold half_fold(pattern, part, i)
+    }
+  }
+
+  halves
+}
+
+inline fn ink_at(pattern: Tile, x: Int, y: Int) -> i32 {
+  i32(Int(tile.has_ink(pattern, side * y + x)))
+}
+
+inline fn pack_sizes(amounts: [i32; 4]) -> u32 {
+  require every amount in amounts { -255 <= amount <= 255 }
+  claim every part in 0..4 { unsigned_byte(result, part) == amounts[part].abs() }
+
+  var word = u32(0)
+  for part in 0..4 { word |= u32(amounts[part].abs()) << (8 * part) }
   word
 }
 
 // A pair's score is this, plus the dot product of the two sketches' amounts.
-pub inline fn TileSketch.handicap(self) -> i32 {
-  i32((-@energy * steps_per_energy).to_int_clamped(-(1 << 20), 0))
+pub inline fn TileSketch.handicap(self) -> i32 { i32(-steps_in(@energy)) }
+
+inline fn steps_in(energy: Energy) -> Int { (energy * steps_per_energy).to_int_clamped(0, 1 << 20) }
+
+// A step and a rest are counted in grains.
+const grains_per_cost = 32_768
+const grains_per_weight: F32 = F32(grains_per_cost) / steps_per_energy
+
+inline fn step_for(weight: Weight) -> Int {
+  (weight * grains_per_weight).to_int_clamped(0, 1 << 30)
 }
 
-// `amounts` has four bytes of at most 127, and `rest` is the most that the rest can agree.
-pub data QuerySketch { amounts: u32 = 0, rest: F32 = 0.0 }
+// `amounts` has four bytes of at most 127 steps, and `rest` is the most that the rest can agree.
+pub type QuerySketch { pub readonly amounts: u32 = 0, step: Step = 0, rest: Size = 0 }
+
+type Step = u32 where it <= 1 << 30
+
+pub const no_sketch = QuerySketch {}
+
+// No tile agrees with the query by more than the sketch allows.
+pub spec fn QuerySketch.bounds(self, query: Query) -> Bool {
+  opaque
+  @step == step_for(query.weight) and every pattern: Tile {
+    grains_per_cost * query.agreement_with(pattern)
+      <= @step * sizes_product(pattern, @amounts) + @rest
+  }
+}
 
 // The split is fitted so that the tile that best suits the rest looks nearly this much like the
 // demand's own. The floor is then highest for the tiles that are hardest to rule out.
@@ -83,8 +170,57 @@ const likeness: F32 = 0.92
 const fitting_rounds = 4
 
 pub simd fn QuerySketch.of(query: Query, own: Tile) -> QuerySketch {
-  simd512.enable()
+  claim result.bounds(query)
 
+  simd512.enable()
+  QuerySketch.of_split(query, choose_split(query, own))
+}
+
+// A number of steps of one shape.
+type Steps = i32 where -127 <= it <= 127
+
+inline fn QuerySketch.of_split(query: Query, split: [Steps; 4]) -> QuerySketch {
+  claim result.bounds(query)
+
+  (levels, step) = (query.levels(), step_for(query.weight))
+  slopes = [step * split[0], step * split[1], step * split[2], step * split[3]]
+  var spreads = 0
+  for i in 0..16 {
+    invariant spreads == spreads_before(query, slopes, i)
+
+    spreads += spread(
+      grains_per_cost * Int(levels[i]) - slopes[0] * quarters[0][i],
+      grains_per_cost * Int(levels[16 + i]) - slopes[1] * quarters[1][i],
+      grains_per_cost * Int(levels[32 + i]) - slopes[2] * quarters[2][i],
+      grains_per_cost * Int(levels[48 + i]) - slopes[3] * quarters[3][i],
+    )
+  }
+
+  sketch = QuerySketch {
+    amounts: pack_sizes([split[0], split[1], split[2], split[3]]),
+    step: u32(step),
+    rest: spreads / 2,
+  }
+
+  prove every pattern: Tile {
+    grains_per_cost * query.agreement_with(pattern)
+      <= step * sizes_product(pattern, sketch.amounts) + sketch.rest
+  } by {
+    split_bounds_agreement(query, split, u32(step), slopes, sketch.amounts, pattern)
+  }
+
+  sketch
+}
+
+// Twice the most that four pixels can agree with these numbers from the four parts.
+inline fn spread(even: Int, across: Int, down: Int, both: Int) -> Int {
+  (even + across + down + both).abs()
+    + (even - across + down - both).abs()
+    + (even + across - down - both).abs()
+    + (even - across - down + both).abs()
+}
+
+inline fn choose_split(query: Query, own: Tile) -> [Steps; 4] {
   pull = unfold(query.levels())
   step = query.weight / steps_per_energy
   (in_pull, in_own) = (amounts_in(pull), amounts_in(demand.signs(own)))
@@ -106,20 +242,18 @@ pub simd fn QuerySketch.of(query: Query, own: Tile) -> QuerySketch {
     }
   }
 
-  var steps = [F32(0); 4]
+  var split: [Steps; 4] = [0; 4]
   for i in 0..4 {
-    steps[i] = F32((amounts[i] / step).round().to_int_clamped(-127, 127))
+    split[i] = i32((amounts[i] / step).round().to_int_clamped(-127, 127))
   }
 
-  for i in 0..4 { amounts[i] = steps[i] * step }
-  var rest = rest_of(pull, amounts)
-  for k in 0..64 { rest[k] = rest[k].abs() }
-  QuerySketch { amounts: pack(steps), rest: demand.sum(rest) }
+  split
 }
 
 // Returns the plane whose dot product with a tile is that of these parts with its halved fold.
-inline fn unfold(parts: Plane) -> Plane {
-  var plane = [F32(0); 64]
+inline fn unfold(levels: [i32; 64]) -> Plane {
+  var parts = [F32(0); 64], plane = [F32(0); 64]
+  for k in 0..64 { parts[k] = F32(levels[k]) }
   for i in 0..16 {
     spot = i / 4 * side + i % 4
     (even, across, down, both) = (parts[i], parts[16 + i], parts[32 + i], parts[48 + i])
@@ -141,12 +275,41 @@ inline fn rest_of(pull: Plane, amounts: [F32; 4]) -> Plane {
   rest
 }
 
+// A limit that's above this rules nothing out.
+const highest_limit: F32 = 1e6
+
 // Returns a score that's reached by every tile that costs `limit` or less.
-pub inline fn QuerySketch.score_for(self, query: Query, limit: F32) -> i32 {
-  // This is many times what rounding can have changed the floats by.
-  margin = 1e-4 * (limit.abs() + @rest + 256.0 * query.weight)
-  score = -(limit + @rest + margin) * steps_per_energy / query.weight - 2.0
-  if score > -1e9 { i32(score.to_int_clamped(-(1 << 30), 1 << 30)) } else { i32.min_value() }
+pub inline fn QuerySketch.score_for(self, limit: F32) -> i32 {
+  if @step == 0 or not (limit <= highest_limit) { return i32.min_value() }
+  score = -(grains_per_cost * whole_limit(limit) + @rest) / @step
+  i32(score.clamp(-(1 << 31), 1 << 30))
+}
+
+// Adding one makes up for the rounding of a cost.
+inline fn whole_limit(limit: F32) -> Int { limit.ceil().to_int_clamped(-1_000_000, 1_000_000) + 1 }
+
+pub spec fn QuerySketch.score_of(self, other: TileSketch) -> Int {
+  other.handicap() + products(other.amounts, @amounts)
+}
+
+// A sketch never rules out a tile that could win or tie.
+pub proof fn cheap_tile_scores_enough(
+  query: Query,
+  outline: QuerySketch,
+  other: TileSketch,
+  limit: F32,
+) {
+  require outline.bounds(query), query.cost_of(other.tile, other.energy) <= limit
+  claim outline.score_of(other) >= outline.score_for(limit)
+
+  unfold outline.bounds(query)
+  if outline.step > 0 and limit <= highest_limit {
+    agreement = query.best_agreement(other.tile)
+    sketches_bound_every_pose(query, outline, other)
+    rounding_is_made_up_for(other.energy, query.weight, i32(agreement), limit)
+    prove outline.step * outline.score_of(other)
+      >= -(grains_per_cost * whole_limit(limit) + outline.rest)
+  }
 }
 
 // A tile's sketch as a point, scaled so that a step in any direction matters about as much.

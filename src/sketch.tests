@@ -13,7 +13,7 @@ fn is_near(query: Query, own: Tile, pattern: Tile, limit: F32) -> Bool {
   (outline, other) = (QuerySketch.of(query, own), TileSketch.of(pattern))
   var scores = [other.handicap(); lanes]
   search.add_products(edit scores, [other.amounts; lanes], [outline.amounts; lanes])
-  scores[0] >= outline.score_for(query, limit)
+  scores[0] >= outline.score_for(limit)
 }
 
 test "no tile is ruled out that could win or tie" (

@@ -133,7 +133,7 @@ spec fn best_of(a: Int, b: Int, c: Int, d: Int) -> Int {
   max((a + b).abs() + (c + d).abs(), (a - b).abs() + (c - d).abs())
 }
 
-spec fn signed(n: Int, pose: Pose, part: Part) -> Int {
+pub spec fn signed(n: Int, pose: Pose, part: Part) -> Int {
   is_negated = pose.is_inverted
     != ((pose.flip.horizontal and part % 2 == 1) != (pose.flip.vertical and part >= 2))
   if is_negated { -n } else { n }
@@ -153,7 +153,7 @@ proof fn posing_moves_ink(pattern: Tile, pose: Pose, x: Int, y: Int) {
   prove every spot in 0..64 { tile.has_ink(~flipped, spot) != tile.has_ink(flipped, spot) } by bits
 }
 
-proof fn posing_signs_a_number(pattern: Tile, pose: Pose, part: Part, i: Place) {
+pub proof fn posing_signs_a_number(pattern: Tile, pose: Pose, part: Part, i: Place) {
   claim half_fold(pose.apply(pattern), part, i) == signed(half_fold(pattern, part, i), pose, part)
 
   posing_moves_ink(pattern, pose, i % 4, i / 4)
