@@ -4,12 +4,14 @@
 // Each group remembers its best few rivals, so after a round of merges, most only have to be
 // compared with the tiles that changed.
 
+part proofs/rivals
+
 import masks
 import parallel
 import cpu/simd512
 import ./array
 import ./demand { Demand }
-import ./search { Match, Pairs, Query, Rows, lanes, no_tile }
+import ./search { Energy, Match, Pairs, Query, Rows, lanes, no_tile }
 import ./shortlist { Shortlist }
 import ./sketch { QuerySketch, TileSketch }
 import ./tile { Tile }
@@ -27,7 +29,8 @@ data Entry {
   is_redrawn: Bool = false,
 }
 
-data Asks { query: Query, outline: QuerySketch }
+type Asks { query: Query, outline: QuerySketch }
+  claim @outline.bounds(@query)
 
 // There's an entry for each group. `order` has their positions, with like tiles together.
 pub type Rivals { entries: List<Entry>, order: List<u32> }
@@ -60,8 +63,8 @@ pub fn Rivals.update(edit self, tiles: [Tile], pinned: Size, demand_of: pure fn(
     }
   })
 
-  @compare(uninformed, @blocks_of(@order, tiles))
-  if not redrawn.is_empty() { @compare(informed, @blocks_of(redrawn, tiles)) }
+  @compare(uninformed, @blocks_of(@order))
+  if not redrawn.is_empty() { @compare(informed, @blocks_of(redrawn)) }
 }
 
 // Small tasks share out a small search evenly, and large ones fold each block less often.
@@ -74,7 +77,7 @@ fn Rivals.compare(edit self, positions: [u32], blocks: [Block]) {
     for position in positions.chunk_up_to(task, size) {
       entry = @entries[position]
       asks = entry.asks else panic("`update` has rounded every demand")
-      seekers.add(position, asks.value.query, asks.value.outline, entry.shortlist)
+      seekers.add(position, asks.value, entry.shortlist)
     }
 
     seekers.scan(blocks, (task * size + seekers.count / 2) * blocks.size / positions.size)
@@ -118,29 +121,48 @@ pub fn Rivals.follow(edit self, fates: [Fate], tiles: [Tile], moves: [u32]) {
 }
 
 // Sixteen tiles. Spare lanes repeat the last of them, with `no_tile` as their position.
-data Block {
+type Block {
   tiles: [Tile; lanes],
   energies: [F32; lanes],
   energy_levels: Pairs,
   amounts: [u32; lanes],
   handicaps: [i32; lanes],
   positions: [u32; lanes],
+  sketches: ProofOnly<[TileSketch; lanes]>,
+}
+  claim every k in 0..lanes {
+    one = @sketches[k]
+    @tiles[k] == one.tile
+      and identical(@energies[k], one.energy)
+      and @amounts[k] == one.amounts
+      and @handicaps[k] == one.handicap()
+      and @energy_levels[2 * k] == energy_level(one.energy)
+      and @energy_levels[2 * k + 1] == levels_per_cost
+  }
+
+fn Block.of(sketches: [TileSketch; lanes], positions: [u32; lanes]) -> Block {
+  Block {
+    tiles: array.map(sketches, one => one.tile),
+    energies: array.map(sketches, one => F32(one.energy)),
+    energy_levels: array.filled_by(k => if k % 2 == 0 {
+      energy_level(sketches[k / 2].energy)
+    } else {
+      levels_per_cost
+    }),
+    amounts: array.map(sketches, one => one.amounts),
+    handicaps: array.map(sketches, one => one.handicap()),
+    positions,
+    sketches: proof_only(sketches),
+  }
 }
 
-fn Rivals.blocks_of(self, positions: [u32], tiles: [Tile]) -> List<Block> {
+fn Rivals.blocks_of(self, positions: [u32]) -> List<Block> {
   parallel.filled_by(positions.size.ceil_div(lanes), number => {
     members = positions.chunk_up_to(number, lanes)
-    padded: [u32; lanes] = array.filled_by(k => members[min(k, members.size - 1)])
-    Block {
-      tiles: array.map(padded, position => tiles[position]),
-      energies: array.map(padded, position => @entries[position].sketch.energy),
-      energy_levels: array.filled_by(
-        k => energy_levels(@entries[padded[k / 2]].sketch.energy)[k % 2]
-      ),
-      amounts: array.map(padded, position => @entries[position].sketch.amounts),
-      handicaps: array.map(padded, position => @entries[position].sketch.handicap()),
-      positions: array.filled_by(k => members.get(k) else no_tile),
-    }
+    Block.of(
+      array.filled_by(k => @entries[members[min(k, members.size - 1)]].sketch),
+      array.filled_by(k => members.get(k) else no_tile),
+    )
   })
 }
 
@@ -159,14 +181,16 @@ const levels_per_energy: F32 = 4.0
 const levels_per_weight: F32 = 8.0
 
 inline fn hurdle_for(query: Query, limit: F32) -> Hurdle {
-  // The margin is many times what rounding can have changed a cost by.
+  // The margin makes up for the rounding of a cost.
   most = (limit + 0.05).ceil().to_int_clamped(-32_768, 32_767)
   if most == 32_767 { return [0, 0] }
   [i16((query.weight * levels_per_weight).to_int_clamped(0, 32_767)), i16(most)]
 }
 
-fn energy_levels(energy: F32) -> [i16; 2] {
-  [i16(-(energy * levels_per_energy).to_int_clamped(0, 32_767)), levels_per_cost]
+fn energy_level(energy: Energy) -> i16 {
+  claim -4000 <= result <= 0
+
+  i16(-(energy * levels_per_energy).to_int_clamped(0, 32_767))
 }
 
 // The demands of one task. A tile only gets a second look from those whose `least_scores` it
@@ -181,51 +205,74 @@ type Seekers {
   shortlists: [Shortlist; seekers_per_task] = [Shortlist.new(); seekers_per_task],
   count: Int where 0 <= it <= seekers_per_task = 0,
 }
+  claim every seat in 0..@count {
+    @sketches[seat].bounds(@queries[seat])
+      and @amounts[seat] == @sketches[seat].amounts
+      and lets_through(
+        @queries[seat],
+        @sketches[seat],
+        @least_scores[seat],
+        @hurdles[seat],
+        @shortlists[seat].limit,
+      )
+  }
 
 // A bit for each seat.
 type Seats = [u64; seekers_per_task / 64]
 
-fn Seekers.add(edit self, position: u32, query: Query, outline: QuerySketch, known: Shortlist) {
+fn Seekers.add(edit self, position: u32, asks: Asks, known: Shortlist) {
   seat = @count
+  (@positions[seat], @queries[seat], @sketches[seat]) = (position, asks.query, asks.outline)
+  (@amounts[seat], @shortlists[seat]) = (asks.outline.amounts, known)
+  (@least_scores[seat], @hurdles[seat]) = bars_for(asks.query, asks.outline, known.limit)
   @count += 1
-  (@positions[seat], @queries[seat], @sketches[seat]) = (position, query, outline)
-  (@amounts[seat], @shortlists[seat]) = (outline.amounts, known)
-  @set_limit(seat)
 }
 
 inline fn Seekers.set_limit(edit self, seat: Seat) {
-  limit = @shortlists[seat].limit
-  @hurdles[seat] = hurdle_for(@queries[seat], limit)
-  @least_scores[seat] = @sketches[seat].score_for(limit)
+  (@least_scores[seat], @hurdles[seat]) =
+    bars_for(@queries[seat], @sketches[seat], @shortlists[seat].limit)
+}
+
+// Returns what a tile has to pass in the first comparison, and in the second.
+inline fn bars_for(query: Query, outline: QuerySketch, limit: F32) -> (i32, Hurdle) {
+  claim if outline.bounds(query) { lets_through(query, outline, result.0, result.1, limit) }
+
+  proof if outline.bounds(query) { cheap_tiles_pass(query, outline, limit) }
+  (outline.score_for(limit), hurdle_for(query, limit))
 }
 
 // Works outward from the block `home`, since the sooner good tiles are found, the more of the
 // others are ruled out by their sketches.
 simd fn Seekers.scan(edit self, blocks: [Block], home: Size) {
-  simd512.enable()
+  require home <= blocks.size
 
+  // Whatever was ruled out on the way, no tile beats the one that a seat ends up with.
+  claim every number in 0..blocks.size { @has_weighed(blocks, number, []) }
+
+  // That's one of these tiles at its true cost, unless it's the one that the seat came with.
+  claim @follows(old self, blocks)
+
+  simd512.enable()
   var near: Seats = [0; seekers_per_task / 64], hopes = [u16(0); seekers_per_task]
   var finds = [Find {}; most_finds + seekers_per_task], found: Size = 0
   for distance in 0..1 << blocks.size.bit_width() {
+    invariant found <= finds.size
+      and @are_true(finds[..found], blocks)
+      and @follows(old self, blocks)
+    invariant every number in 0..blocks.size {
+      if (home ^ number) < distance { @has_weighed(blocks, number, finds[..found]) }
+    }
+
     number = home ^ distance
-    block = blocks.get(number) else continue
-    if not @compare_sketches(block, edit near) { continue }
-    rows = search.fold_tiles(block.tiles)
-    @compare_parts(block, rows, near, edit hopes)
-    take_each(edit hopes, seat => {
-      costs = @queries[seat].costs(rows, block.energies)
-      cheap = masks.bitmask_x16(k => {
-        is_rival = (block.positions[k] != no_tile) & (block.positions[k] != @positions[seat])
-        is_rival & (costs[k] <= @shortlists[seat].limit)
-      })
-
-      finds[found] = Find { costs, cheap, seat: u16(seat), block: u32(number) }
-      found += Int(cheap != 0)
-    })
-
+    prove every other in 0..blocks.size { ((home ^ other) == distance) == (other == number) }
+    if number >= blocks.size or not @compare_sketches(blocks[number], edit near) { continue }
+    rows = search.fold_tiles(blocks[number].tiles)
+    @compare_parts(blocks[number], rows, near, edit hopes)
+    @compare_poses(blocks, number, rows, edit hopes, edit finds, edit found)
     if found >= most_finds { @offer(finds[..replace(edit found, 0)], blocks) }
   }
 
+  prove every number in 0..blocks.size { (home ^ number) < 1 << blocks.size.bit_width() }
   @offer(finds[..found], blocks)
 }
 
@@ -236,68 +283,131 @@ data Find { costs: [F32; lanes] = [0.0; lanes], cheap: u16 = 0, seat: u16 = 0, b
 const most_finds = 32
 
 simd fn Seekers.offer(edit self, finds: [Find], blocks: [Block]) {
-  simd512.enable()
+  proved require @are_true(finds, blocks)
+  claim @follows(old self, blocks)
+  claim every number in 0..blocks.size {
+    if (old self).has_weighed(blocks, number, finds) { @has_weighed(blocks, number, []) }
+  }
 
-  for find in finds {
-    var known = @shortlists[find.seat], cheap = u64(find.cheap)
-    loop {
-      lane = masks.first_set_bit(cheap)
-      known.offer(Match { position: blocks[find.block].positions[lane], cost: find.costs[lane] })
-      cheap = masks.clear_first_set_bit(cheap)
-      if cheap == 0 { break }
+  simd512.enable()
+  for done, find in finds {
+    invariant @follows(old self, blocks)
+    invariant every earlier in finds[..done] {
+      has_had(@shortlists[earlier.seat], earlier, blocks[earlier.block])
     }
 
+    spec before = self
+    known = offered(@shortlists[find.seat], find, blocks[find.block])
+    proof lower_limit_is_safe(
+      @queries[find.seat],
+      @sketches[find.seat],
+      @least_scores[find.seat],
+      @hurdles[find.seat],
+      @shortlists[find.seat].limit,
+      known.limit,
+    )
     @shortlists[find.seat] = known
   }
 
-  for find in finds { @set_limit(find.seat) }
+  spec offered_to = self
+  for find in finds {
+    invariant identical(@shortlists, offered_to.shortlists)
+
+    @set_limit(find.seat)
+  }
 }
 
-// Visits each seat whose mark isn't zero, and clears the marks. They're few and scattered, so it
-// uses a single loop, whose end is the only branch to be guessed wrong.
-inline fn take_each(edit marks: [u16; seekers_per_task], visit: fn(Seat)) {
+// Returns a shortlist once it has been offered a find's tiles.
+inline fn offered(before: Shortlist, find: Find, block: Block) -> Shortlist {
+  claim has_had(result, find, block)
+    and result.limit <= before.limit
+    and not before.top().beats(result.top())
+  claim identical(result.top(), before.top()) or any k in 0..lanes {
+    has_bit(find.cheap, k) and identical(result.top(), find.match_at(block, k))
+  }
+
+  var known = before, cheap = u64(find.cheap)
+  loop {
+    invariant known.limit <= before.limit and not before.top().beats(known.top())
+    invariant every k in 0..64 {
+      if has_bit(cheap, k) { has_bit(find.cheap, k) }
+    }
+
+    invariant every k in 0..lanes {
+      if has_bit(find.cheap, k) and not has_bit(cheap, k) {
+        not find.match_at(block, k).beats(known.top())
+      }
+    }
+
+    invariant identical(known.top(), before.top()) or any k in 0..lanes {
+      has_bit(find.cheap, k) and identical(known.top(), find.match_at(block, k))
+    }
+
+    lane = masks.first_set_bit(cheap)
+    known.offer(Match { position: block.positions[lane], cost: find.costs[lane] })
+    cheap = masks.clear_first_set_bit(cheap)
+    if cheap == 0 { break }
+  }
+
+  known
+}
+
+// Seats that are few and scattered. `words` has a bit for each word of `seats` that has any, so
+// they can be taken in a single loop, whose end is the only branch to be guessed wrong.
+type SeatQueue { seats: Seats, words: u64 }
+  claim every word in 0..64 { has_bit(@words, word) == (word < 8 and @seats[word] != 0) }
+
+// Has the seats whose marks aren't zero.
+inline fn SeatQueue.of(marks: [u16; seekers_per_task]) -> SeatQueue {
+  claim every seat in 0..seekers_per_task { has_seat(result.seats, seat) == (marks[seat] != 0) }
+
   var seats: Seats = [0; seekers_per_task / 64], words = u64(0)
   for word in 0..seats.size {
+    invariant every seat in 0..64 * word { has_seat(seats, seat) == (marks[seat] != 0) }
+    invariant every bit in 0..64 { has_bit(words, bit) == (bit < word and seats[bit] != 0) }
+
     low = masks.bitmask_x32(k => marks[64 * word + k] != 0)
     high = masks.bitmask_x32(k => marks[64 * word + 32 + k] != 0)
     seats[word] = u64(low) | (u64(high) << 32)
+    prove every k in 0..64 { has_bit(seats[word], k) == (marks[64 * word + k] != 0) }
     words |= u64(Int(seats[word] != 0)) << word
   }
 
-  while words != 0 {
-    word = masks.first_set_bit(words)
-    seat = 64 * word + masks.first_set_bit(seats[word])
-    seats[word] = masks.clear_first_set_bit(seats[word])
-    words ^= u64(Int(seats[word] == 0)) << word
-    marks[seat] = 0
-    visit(seat)
+  SeatQueue { seats, words }
+}
+
+inline fn SeatQueue.take_first(edit self) -> Seat {
+  require @words != 0
+  claim every seat in 0..seekers_per_task {
+    has_seat(@seats, seat) == (has_seat(old @seats, seat) and seat != result)
   }
+
+  word = masks.first_set_bit(@words)
+  seat = 64 * word + masks.first_set_bit(@seats[word])
+  @seats[word] = masks.clear_first_set_bit(@seats[word])
+  @words ^= u64(Int(@seats[word] == 0)) << word
+  seat
 }
 
 // Marks the seats for which one of the block's tiles scores enough, and returns true if there's
 // any.
 simd fn Seekers.compare_sketches(self, block: Block, edit near: Seats) -> Bool {
-  simd512.enable()
+  claim every seat in 0..@count {
+    if @wants_any(seat, block) { result and has_seat(near, seat) }
+  }
 
+  simd512.enable()
   var any_bits = u64(0)
   for word in 0..@count.ceil_div(64) {
-    var amounts = [[u32(0); lanes]; 4], best = [[i32.min_value(); lanes]; 4]
-    for row in 0..4 {
-      for k in 0..lanes { amounts[row][k] = @amounts[64 * word + lanes * row + k] }
+    invariant every seat in 0..min(64 * word, @count) {
+      if @wants_any(seat, block) { any_bits != 0 and has_seat(near, seat) }
     }
 
-    for lane in 0..lanes {
-      for row in 0..4 {
-        var scores = [block.handicaps[lane]; lanes]
-        search.add_products(edit scores, [block.amounts[lane]; lanes], amounts[row])
-        for k in 0..lanes { best[row][k] = max(best[row][k], scores[k]) }
-      }
-    }
-
-    var bits = u64(0)
-    for row in 0..4 {
-      reached = masks.bitmask_x16(k => best[row][k] >= @least_scores[64 * word + lanes * row + k])
-      bits |= u64(reached) << (lanes * row)
+    bits = @seats_reached(block, word)
+    prove every seat in 64 * word..min(64 * word + 64, @count) {
+      if @wants_any(seat, block) { has_bit(bits, seat % 64) }
+    } by {
+      wanted_tiles_pass(self, seat, block)
     }
 
     near[word] = bits
@@ -305,6 +415,55 @@ simd fn Seekers.compare_sketches(self, block: Block, edit near: Seats) -> Bool {
   }
 
   any_bits != 0
+}
+
+inline fn Seekers.seats_reached(self, block: Block, word: Int) -> u64 {
+  require 0 <= word < seekers_per_task / 64
+  claim every bit in 0..64 {
+    every lane in 0..lanes {
+      if block.score_at(lane, @amounts[64 * word + bit]) >= @least_scores[64 * word + bit] {
+        has_bit(result, bit)
+      }
+    }
+  }
+
+  var amounts = [[u32(0); lanes]; 4], best = [[i32.min_value(); lanes]; 4]
+  for row in 0..4 {
+    for k in 0..lanes { amounts[row][k] = @amounts[64 * word + lanes * row + k] }
+  }
+
+  for lane in 0..lanes {
+    invariant every row in 0..4 {
+      every k in 0..lanes {
+        every done in 0..lane { best[row][k] >= block.score_at(done, amounts[row][k]) }
+      }
+    }
+
+    for row in 0..4 {
+      invariant every r in 0..4 {
+        every k in 0..lanes {
+          every done in 0..lane + Int(r < row) { best[r][k] >= block.score_at(done, amounts[r][k]) }
+        }
+      }
+
+      var scores = [block.handicaps[lane]; lanes]
+      search.add_products(edit scores, [block.amounts[lane]; lanes], amounts[row])
+      prove every k in 0..lanes { scores[k] == block.score_at(lane, amounts[row][k]) }
+      for k in 0..lanes { best[row][k] = max(best[row][k], scores[k]) }
+    }
+  }
+
+  var bits = u64(0)
+  for row in 0..4 {
+    invariant every bit in 0..lanes * row {
+      if best[bit / 16][bit % 16] >= @least_scores[64 * word + bit] { has_bit(bits, bit) }
+    }
+
+    reached = masks.bitmask_x16(k => best[row][k] >= @least_scores[64 * word + lanes * row + k])
+    bits |= u64(reached) << (lanes * row)
+  }
+
+  bits
 }
 
 // For each near seat, marks the tiles that would be cheap enough if each part could have either
@@ -316,25 +475,114 @@ simd fn Seekers.compare_parts(
   near: Seats,
   edit hopes: [u16; seekers_per_task],
 ) {
-  simd512.enable()
+  proved require search.are_folded(folded, block.tiles)
+  claim every seat in 0..@count {
+    if has_seat(near, seat) and @wants_any(seat, block) { hopes[seat] != 0 }
+  }
 
+  simd512.enable()
   (rows, energies) = (copy folded, copy block.energy_levels)
   for word in 0..@count.ceil_div(64) {
+    invariant every seat in 0..min(64 * word, @count) {
+      if has_seat(near, seat) and @wants_any(seat, block) { hopes[seat] != 0 }
+    }
+
     var bits = near[word]
     while bits != 0 {
+      invariant every seat in 0..min(64 * word + 64, @count) {
+        if has_seat(near, seat) and @wants_any(seat, block) {
+          hopes[seat] != 0 or (seat / 64 == word and has_bit(bits, seat % 64))
+        }
+      }
+
       seat = 64 * word + masks.first_set_bit(bits)
       bits = masks.clear_first_set_bit(bits)
       parts = @queries[seat].parts(rows)
-      var sizes = [i16(0); 2 * lanes], hurdles = [i16(0); 2 * lanes], scores = [i32(0); lanes]
-      for k in 0..2 * lanes { sizes[k] = size_of(parts[0][k]) +% size_of(parts[1][k]) }
-      for k in 0..2 * lanes { hurdles[k] = @hurdles[seat][k % 2] }
-      search.add_pair_products(edit scores, energies, hurdles)
-      search.add_pair_products(edit scores, sizes, [levels_per_cost; 2 * lanes])
-      hopes[seat] = masks.bitmask_x16(k => scores[k] >= 0)
+      hopes[seat] = clearing(parts, energies, @hurdles[seat])
+      prove every k in 0..lanes {
+        if seat < @count and @wants(seat, block, k) { has_bit(hopes[seat], k) }
+      } by {
+        wanted_tiles_pass(self, seat, block)
+        (query, pattern) = (@queries[seat], block.tiles[k])
+        prove parts[0][2 * k] == query.part_with(pattern, 0)
+          and parts[0][2 * k + 1] == query.part_with(pattern, 1)
+        prove parts[1][2 * k] == query.part_with(pattern, 2)
+          and parts[1][2 * k + 1] == query.part_with(pattern, 3)
+      }
     }
   }
 }
 
+// Returns a bit for each tile that clears the hurdle.
+inline fn clearing(parts: [Pairs; 2], energies: Pairs, hurdle: Hurdle) -> u16 {
+  claim every k in 0..lanes {
+    (a, b, c, d) = (parts[0][2 * k], parts[0][2 * k + 1], parts[1][2 * k], parts[1][2 * k + 1])
+    if a.abs() <= 4096
+        and b.abs() <= 4096
+        and c.abs() <= 4096
+        and d.abs() <= 4096
+        and -4000 <= energies[2 * k] <= 0
+        and energies[2 * k + 1] == levels_per_cost {
+      has_bit(result, k) == clears(hurdle, energies[2 * k], a.abs() + b.abs() + c.abs() + d.abs())
+    }
+  }
+
+  var sizes = [i16(0); 2 * lanes], hurdles = [i16(0); 2 * lanes], scores = [i32(0); lanes]
+  for k in 0..2 * lanes { sizes[k] = size_of(parts[0][k]) +% size_of(parts[1][k]) }
+  for k in 0..2 * lanes { hurdles[k] = hurdle[k % 2] }
+  search.add_pair_products(edit scores, energies, hurdles)
+  search.add_pair_products(edit scores, sizes, [levels_per_cost; 2 * lanes])
+  masks.bitmask_x16(k => scores[k] >= 0)
+}
+
 inline fn size_of(part: i16) -> i16 {
   if part < 0 { 0 -% part } else { part }
+}
+
+// Adds a find for each hopeful seat to which some of the block's tiles are cheap enough, and clears
+// the hopes.
+inline fn Seekers.compare_poses(
+  self,
+  blocks: [Block],
+  number: Size,
+  rows: Rows,
+  edit hopes: [u16; seekers_per_task],
+  edit finds: [Find],
+  edit found: Size,
+) {
+  proved require number < blocks.size, search.are_folded(rows, blocks[number].tiles)
+  proved require found <= finds.size, @are_true(finds[..found], blocks)
+  proved require every seat in 0..@count {
+    if @wants_any(seat, blocks[number]) { hopes[seat] != 0 }
+  }
+
+  claim old found <= found <= finds.size
+    and every i in 0..old found { identical(finds[i], (old finds)[i]) }
+  claim @are_true(finds[..found], blocks) and @has_weighed(blocks, number, finds[..found])
+
+  block = blocks[number]
+  var waiting = SeatQueue.of(hopes)
+  while waiting.words != 0 {
+    invariant old found <= found <= finds.size
+      and every i in 0..old found { identical(finds[i], (old finds)[i]) }
+    invariant @are_true(finds[..found], blocks)
+    invariant every seat in 0..@count {
+      has_seat(waiting.seats, seat) or every k in 0..lanes {
+        if @wants(seat, block, k) { is_pending(finds[..found], seat, number, k) }
+      }
+    }
+
+    seat = waiting.take_first()
+    hopes[seat] = 0
+    costs = @queries[seat].costs(rows, block.energies)
+    cheap = masks.bitmask_x16(k => {
+      is_rival = (block.positions[k] != no_tile) & (block.positions[k] != @positions[seat])
+      is_rival & (costs[k] <= @shortlists[seat].limit)
+    })
+
+    prove every k in 0..lanes { identical(costs[k], @match_for(seat, block, k).cost) }
+    prove every k in 0..lanes { has_bit(cheap, k) == @wants(seat, block, k) }
+    finds[found] = Find { costs, cheap, seat: u16(seat), block: u32(number) }
+    found += Int(cheap != 0)
+  }
 }
