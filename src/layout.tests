@@ -120,3 +120,23 @@ test "it ends with the plain version's tiles and placements" (
   plain.refine(plain_cells, pinned: 1)
   expect layout.board.tiles == plain.tiles and layout.placements() == plain.placements
 }
+
+// That's more than one task's slots, and more kinds than the cache of demands has room for.
+test "a layout of 2,400 cells ends with the plain version's tiles and placements" {
+  set_time_limit(120s)
+  sources = List.filled_by(200, seed => {
+    sketchy_source(
+      [black, gray(u8(255 - seed / 2)), Color { red: 200, green: u8(seed), blue: 0 }, gray(90)],
+      seed,
+    )
+  })
+
+  (cells, plain_cells) = (album_of(sources), sources.flat_map(art => plain_cell.cut(art)))
+  tiles: TileSet = [0xFF << 24, 0x1010_1010_1010_1018, 0xFFFF_FFFF, 0xAA55_AA55_AA55_AA50]
+  var layout = Layout.of(cells, tiles, 0.2)
+  var plain = plain_layout.Layout.of(plain_cells, tiles, 0.2)
+  expect cells.kinds.size > 1024 and layout.first_odd > 1024
+  layout.refine(cells, pinned: 1)
+  plain.refine(plain_cells, pinned: 1)
+  expect layout.board.tiles == plain.tiles and layout.placements() == plain.placements
+}

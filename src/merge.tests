@@ -61,3 +61,26 @@ test "it keeps the plain version's tiles, in the same order" (
   plain.shrink(budget)
   expect groups.tiles == plain.tiles
 }
+
+// The plain version is too slow for this many, but a first search is proved, so that's the model.
+test "the rivals that are remembered between rounds are those of a fresh search" {
+  set_time_limit(120s)
+  shapes = random_patterns(6) + [0, 0xFFFF_FFFF]
+  patterns =
+    List.filled_by(600, i => shapes[i % 8] ^ tile.bit_for(i / 8 % 64) ^ tile.bit_for(i * i % 61))
+  cells = album_of([source_of(strip_of(patterns), [5, 77])])
+  var groups = Groups.of(cells, line_weight: 0.2)
+  var others = Rivals.of(groups.tiles)
+  expect groups.tiles.size > 500 and groups.pinned == 2
+  while groups.tiles.size > 20 {
+    var fresh = Rivals.of(groups.tiles)
+    fresh.update(groups.tiles, groups.pinned, position => groups.demand_at(cells, position))
+    var remembered = copy others
+    remembered.update(groups.tiles, groups.pinned, position => groups.demand_at(cells, position))
+    for position in groups.pinned..groups.tiles.size {
+      expect remembered.best_for(position) == fresh.best_for(position)
+    }
+
+    groups.merge_cheapest(cells, edit others, groups.tiles.size - 20)
+  }
+}

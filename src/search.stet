@@ -466,23 +466,34 @@ inline fn magnitude(n: i32) -> i32 {
   if n < 0 { 0 -% n } else { n }
 }
 
-data Block { rows: Rows, energies: [F32; lanes], positions: [u32; lanes] }
+type Block {
+  rows: Rows,
+  energies: [F32; lanes],
+  positions: [u32; lanes],
+  tiles: ProofOnly<[Tile; lanes]>,
+}
+  claim are_folded(@rows, @tiles)
+
+spec fn Block.cost_at(self, query: Query, k: Place) -> F32 {
+  query.cost_of(@tiles[k], @energies[k])
+}
 
 // Some of a set's tiles, folded and ready to be searched.
 pub type Catalog { blocks: List<Block> }
 
 // `positions` are in rising order. The last block is filled up by repeating the last tile.
 pub fn Catalog.of(tiles: [Tile], positions: [Size]) -> Catalog {
-  Catalog {
-    blocks: positions.chunks(lanes).map(members => {
-      padded: [u32; lanes] = array.filled_by(k => u32(members[min(k, members.size - 1)]))
-      patterns = array.map(padded, position => tiles[position])
-      Block {
-        rows: fold_tiles(patterns),
-        energies: array.map(patterns, pattern => demand.energy(pattern)),
-        positions: padded,
-      }
-    }),
+  Catalog { blocks: positions.chunks(lanes).map(members => Block.of(tiles, members)) }
+}
+
+fn Block.of(tiles: [Tile], members: [Size]) -> Block {
+  padded: [u32; lanes] = array.filled_by(k => u32(members[min(k, members.size - 1)]))
+  patterns = array.map(padded, position => tiles[position])
+  Block {
+    rows: fold_tiles(patterns),
+    energies: array.map(patterns, pattern => demand.energy(pattern)),
+    positions: padded,
+    tiles: proof_only(patterns),
   }
 }
 
@@ -496,13 +507,36 @@ pub fn Match.beats(self, other: Match) -> Bool {
   (@cost < other.cost) | ((@cost == other.cost) & (@position < other.position))
 }
 
+// One of the tiles in lane k has this position and this cost.
+spec fn Catalog.offers(self, query: Query, k: Place, position: u32, cost: F32) -> Bool {
+  any block in @blocks {
+    block.positions[k] == position and block.cost_at(query, k) == cost
+  }
+}
+
 // Returns the cheapest tile, or the first of those that cost the same.
 pub simd fn Catalog.best(self, query: Query) -> Match {
-  simd512.enable()
+  claim every block in @blocks {
+    every k in 0..lanes { not (block.cost_at(query, k) < result.cost) }
+  }
 
+  claim result.position == no_tile
+    or any k in 0..lanes { @offers(query, k, result.position, result.cost) }
+
+  simd512.enable()
   var positions = [no_tile; lanes], least = [F32.infinity(); lanes]
-  for block in @blocks {
+  for done, block in @blocks {
+    invariant every k in 0..lanes {
+      least[k] <= F32.infinity()
+        and (positions[k] == no_tile or @offers(query, k, positions[k], least[k]))
+    }
+
+    invariant every earlier in @blocks[..done] {
+      every k in 0..lanes { not (earlier.cost_at(query, k) < least[k]) }
+    }
+
     costs = query.costs(block.rows, block.energies)
+    prove every k in 0..lanes { identical(costs[k], block.cost_at(query, k)) }
     for k in 0..lanes {
       positions[k] = if costs[k] < least[k] { block.positions[k] } else { positions[k] }
       least[k] = if costs[k] < least[k] { costs[k] } else { least[k] }
@@ -513,7 +547,11 @@ pub simd fn Catalog.best(self, query: Query) -> Match {
   for k in 0..8 { half[k] = smaller(least[k], least[8 + k]) }
   for k in 0..4 { quarter[k] = smaller(half[k], half[4 + k]) }
   cost = smaller(smaller(quarter[0], quarter[2]), smaller(quarter[1], quarter[3]))
+  prove every k in 0..lanes { cost <= least[k] }
   for k in 0..lanes {
+    invariant position == no_tile
+      or any lane in 0..k { positions[lane] == position and least[lane] == cost }
+
     position = min(position, if least[k] == cost { positions[k] } else { no_tile })
   }
 

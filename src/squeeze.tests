@@ -1,10 +1,13 @@
+import random
 import ./picture { Color, Picture, gray }
 import ./plain/cell as plain_cell
 import ./plain/layout as plain_layout
 import ./plain/merge as plain_merge
 import ./png
 import ./source { Source }
-import ./samples { Stamp, album_of, picture_of, random_patterns, source_of, strip_of }
+import ./samples {
+  Stamp, album_of, picture_of, random_patterns, sketchy_source, source_of, strip_of,
+}
 import ./tile
 
 fn Squeezed.previews(self) -> List<Picture> { @screens.map(screen => screen.draw(@tiles)) }
@@ -147,4 +150,64 @@ test "the middles of the demo's pictures get the plain version's tiles and place
   expect squeezed.patterns == patterns and patterns > 4 * budget
   expect squeezed.tiles == layout.tiles
   expect squeezed.screens.flat_map(screen => screen.cells) == layout.placements
+}
+
+// Frames of several shapes that repeat each other's cells, so that kinds and slots are shared.
+fn any_job(colors: [Color; 4], seed: Int) -> List<Source> {
+  var rng = random.new(seed)
+  first = sketchy_source(colors, seed).picture
+  scenes = [first, first, sketchy_source(colors, seed + 1).picture]
+  scenes.map(scene => {
+    (columns, rows) = (2 + rng.below(3), 1 + rng.below(3))
+    (left, top) = (8 * rng.below(5 - columns), 8 * rng.below(4 - rows))
+    art = picture.paint(8 * columns, 8 * rows, (x, y) => scene.at(left + x, top + y))
+    is_protected =
+      plain_cell.cut(source_of(art)).map(one => not one.has_extra_colors and rng.below(12) == 0)
+    Source { picture: art, is_protected }
+  })
+}
+
+// Returns the plain version's tiles and placements, or none if it refuses the job.
+fn plain_squeeze(sources: [Source], budget: TileCount, line_weight: F32) -> plain_layout.Layout? {
+  cells = sources.flat_map(art => plain_cell.cut(art))
+  var groups = plain_merge.Groups.of(cells, line_weight)
+  if groups.pinned > budget { return none }
+  patterns = groups.tiles.size
+  groups.shrink(budget)
+  var layout =
+    plain_layout.Layout.of(cells, if patterns == 0 { [0] } else { groups.tiles }, line_weight)
+  if patterns > budget { layout.refine(cells, groups.pinned) }
+  layout
+}
+
+test "a whole job, with masks and any settings, gets the plain version's tiles and placements" (
+  colors: [Color; 4],
+  seed: u16,
+  line_weight: LineWeight,
+) {
+  set_time_limit(120s)
+  (sources, budget) = (any_job(colors, seed), 1 + seed % 5)
+  settings = Settings { budget, line_weight }
+  plain = plain_squeeze(sources, budget, 0.2 * F32(line_weight) / 100.0) else {
+    expect squeeze(album_of(sources), settings) fails :too_many_patterns(_)
+    return
+  }
+
+  squeezed = squeeze(album_of(sources), settings)
+  expect squeezed.tiles == plain.tiles
+  expect squeezed.screens.flat_map(screen => screen.cells) == plain.placements
+}
+
+test "a refusal says where each protected cell with extra colors is" {
+  ramps = picture.paint(24, 16, (x, _) => gray(u8(x)))
+  sources = [source_of(strip_of([1]), [0]), source_of(ramps, [2, 4])]
+  places = [Location { source: 1, x: 16, y: 0 }, Location { source: 1, x: 8, y: 8 }]
+  refusal = {
+    _ = squeeze(album_of(sources), Settings {})
+    panic("it wasn't refused")
+  } catch e {
+    e
+  }
+
+  expect refusal == :extra_colors(places.list())
 }
