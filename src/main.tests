@@ -2,7 +2,7 @@
 import server/scenarios { CommandResult, read_file_bytes, run_command, write_file }
 import ./machine { Placement, Screen, TileSet }
 import ./picture { Picture, black, white }
-import ./samples { random_patterns, strip_of }
+import ./samples { Stamp, picture_of, random_patterns, strip_of }
 import ./tile
 
 // 16x8 and black, with the pixel at 9,2 half transparent.
@@ -181,5 +181,67 @@ test "pack says when it can't write" with scenarios {
     write_file("out", "a file, and not a folder")
     result = run_command("pack a.png -o out")
     expect result.exit_code == 3 and result.stdout == ""
+  })
+}
+
+test "each picture gets its own outputs and its own line, in order" with scenarios {
+  with_tool(() => {
+    pictures = List.filled_by(11, i => strip_of(random_patterns(1 + i, seed: i)))
+    for i, art in pictures { write_picture("p{i}.png", art) }
+    result = run_command("pack {List.filled_by(11, i => "p{i}.png").join(" ")} -o out")
+    lines = List.filled_by(11, i => {
+      "p{i}: 0 of {1 + i} cells changed, 0 protected; 0 pixels changed, 0 where a line breaks\n"
+    })
+
+    expect result == CommandResult { stdout: "66 patterns in 66 tiles\n" + lines.join("") }
+    for i, art in pictures { expect checked_preview("p{i}") == art }
+  })
+}
+
+test "the summary counts cells and pixels in every row, and masks add up" with scenarios {
+  with_tool(() => {
+    shape: tile.Tile = 0x0018_3C7E_7E1C_0800
+    (one_off, two_off) = (shape ^ tile.bit_for(27), shape ^ tile.bit_for(27) ^ tile.bit_for(36))
+    patterns = [shape, one_off, 0, two_off, shape, one_off]
+    write_picture("a.png", picture_of(patterns.map(pattern => Stamp { pattern }), 2))
+    write_picture("first.png", picture.paint(16, 24, (x, y) => picture.gray(u8(Int(x + y == 0)))))
+    write_picture(
+      "fifth.png",
+      picture.paint(16, 24, (x, y) => picture.gray(u8(Int(x == 7 and y == 23)))),
+    )
+    report = "3 patterns in 1 tile\n"
+      + "a: 3 of 6 cells changed, 2 protected; 4 pixels changed, 0 where a line breaks\n"
+    expect run_command("pack a.png -p first.png -p fifth.png -t 1 -o out")
+      == CommandResult { stdout: report }
+    expect saved("out/tiles.bin").size == 8
+  })
+}
+
+test "no output replaces an input, whichever output it is" with scenarios {
+  with_tool(() => {
+    name = each("tiles.bin", "tiles.png", "b.map", "b.preview.png", "b.damage.png")
+    for file in ["a.png", "b.png", name] { write_picture(file, strip_of([1])) }
+    expect run_command("pack a.png -p {name} b.png -o .")
+      == failure(2, "{name}: an output would overwrite it")
+    expect saved_picture(name) == strip_of([1]) and read_file_bytes("a.map") is none
+  })
+}
+
+test "on a failing disk, each output is old or new, and success means that all are new"
+    with scenarios {
+  with_tool(() => {
+    write_picture("a.png", strip_of([1, 3, 7]))
+    files = outputs.file_names(["a"])
+    expect run_command("pack a.png -o new").exit_code == 0
+    expect run_command("pack a.png -t 1 -o old").exit_code == 0
+    expect run_command("pack a.png -t 1 -o out").exit_code == 0
+    var result = CommandResult {}
+    simulate(only: [:error], () => { result = run_command("pack a.png -o out") })
+    for file in files {
+      now = saved("out/{file}")
+      expect now == saved("new/{file}") or (result.exit_code != 0 and now == saved("old/{file}"))
+    }
+
+    expect saved_picture("a.png") == strip_of([1, 3, 7])
   })
 }
