@@ -2,6 +2,7 @@
 
 import parallel
 import ./album { Album, DemandCache }
+import ./array
 import ./board { Board, Shown, Slot, Slots }
 import ./cell { Cell }
 import ./demand { Demand }
@@ -238,13 +239,23 @@ fn Layout.improve_tiles(edit self, cells: Album, pinned: Size) -> List<Size> {
     invariant keeps_pinned(@board.tiles, old @board.tiles, pinned)
     invariant if redrawn.is_empty() { @board.tiles == old @board.tiles }
 
-    var total = Demand {}
-    for sums in @sums { total.add(sums[position], Pose {}) }
-    improved = total.improve(@board.tiles[position])
+    improved = total_demand(@sums, position).improve(@board.tiles[position])
     if replace(edit @board.tiles[position], improved) != improved { redrawn.push(position) }
   }
 
   redrawn
+}
+
+// Joins the parts in pairs, and then the pairs, as `parallel.fold` does in the plain version.
+// Another order would round differently.
+fn total_demand(sums: [List<Demand>], position: Size) -> Demand {
+  var parts: [Demand; summing_parts] = array.filled_by(part => sums[part][position]), width = 1
+  while width < summing_parts {
+    for first in 0..summing_parts by 2 * width { parts[first].add(parts[first + width], Pose {}) }
+    width *= 2
+  }
+
+  parts[0]
 }
 
 // Adds up the demands of the cells from `start` to `end` afresh, for each tile that one of them has

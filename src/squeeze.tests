@@ -180,12 +180,7 @@ fn plain_squeeze(sources: [Source], budget: TileCount, line_weight: F32) -> plai
   layout
 }
 
-test "a whole job, with masks and any settings, gets the plain version's tiles and placements" (
-  colors: [Color; 4],
-  seed: u16,
-  line_weight: LineWeight,
-) {
-  set_time_limit(120s)
+fn compare_with_plain(colors: [Color; 4], seed: Int, line_weight: LineWeight) {
   (sources, budget) = (any_job(colors, seed), 1 + seed % 5)
   settings = Settings { budget, line_weight }
   plain = plain_squeeze(sources, budget, 0.2 * F32(line_weight) / 100.0) else {
@@ -196,6 +191,26 @@ test "a whole job, with masks and any settings, gets the plain version's tiles a
   squeezed = squeeze(album_of(sources), settings)
   expect squeezed.tiles == plain.tiles
   expect squeezed.screens.flat_map(screen => screen.cells) == plain.placements
+}
+
+test "a whole job, with masks and any settings, gets the plain version's tiles and placements" (
+  colors: [Color; 4],
+  seed: u16,
+  line_weight: LineWeight,
+) {
+  set_time_limit(120s)
+  compare_with_plain(colors, seed, line_weight)
+}
+
+test "a tie that depends on the order of a tile's sums goes as it does in the plain version" {
+  dark_red = Color { red: 50, green: 0, blue: 0 }
+  colors = [
+    dark_red,
+    Color { ..dark_red, blue: 36 },
+    Color { ..picture.black, blue: 1 },
+    picture.black,
+  ]
+  compare_with_plain(colors, 62, 0)
 }
 
 test "a refusal says where each protected cell with extra colors is" {
