@@ -35,3 +35,16 @@ test "stored pixels go on to a second shelf" {
   for i in 0..=shelf_size { expect shelves.add([Color.of_packed(u32(i)); 64]) == i }
   for i in [0, shelf_size - 1, shelf_size] { expect shelves.get(u32(i))[63].packed() == i }
 }
+
+test "the cache gives each kind's demand in the colors that were asked for" (
+  colors: [Color; 4],
+  asked: List<(u8, Bool, Bool)>,
+) {
+  all = album_of([sketchy_source(colors, 1)])
+  var cache = DemandCache.new(all, 0.2)
+  for (choice, is_other_paper, is_other_ink) in asked {
+    kind = all.kind_of[choice % 3]
+    (paper, ink) = (colors[Int(is_other_paper)], colors[2 + Int(is_other_ink)])
+    expect cache.get(all, kind, paper, ink) == all.demand(kind, paper, ink, 0.2)
+  }
+}

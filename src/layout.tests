@@ -45,6 +45,14 @@ test "a speck is dropped rather than drawn with a tile that's nothing like it" {
   expect layout.placements()[0].is_flat() and layout.placements()[0].paper == black
 }
 
+test "a cell that has gone flat searches afresh, since it now has the first tile to recolor" {
+  cells = cells_of([1])
+  var layout = Layout.of(cells, [0xFFFF_FFFF], 0.0)
+  layout.board.shown[0].placement = cells.cell(0).place(0, Pose {})
+  layout.move_from(cells, 0, :as_painted)
+  expect layout.placements()[0].is_flat() and layout.slots[0].found == Match {}
+}
+
 test "a ramp gets the colors that suit its tile" {
   cells = album_of([source_of(picture.paint(8, 8, (_, y) => gray(u8(30 * y))))])
   var layout = Layout.of(cells, [0xFFFF_FF00_0000_0000], 0.0)
@@ -139,4 +147,29 @@ test "a layout of 2,400 cells ends with the plain version's tiles and placements
   layout.refine(cells, pinned: 1)
   plain.refine(plain_cells, pinned: 1)
   expect layout.board.tiles == plain.tiles and layout.placements() == plain.placements
+}
+
+// This is `refine`, but every cell searches every tile on every turn.
+fn Layout.refine_forgetfully(edit self, cells: Album) {
+  @move_from(cells, 0, :as_painted)
+  for _ in 0..refining_rounds {
+    @sums = []
+    @follow_tiles(cells, @improve_tiles(cells, 0))
+    for (start, end) in [(0, @first_odd), (@first_odd, @slots.size)] {
+      for edit slot in @slots { slot.found = Match {} }
+      @improve_placements(cells, start, end, @turn(:as_placed, []))
+    }
+  }
+}
+
+// The plain version is too slow for whole screens.
+test "on the demo's screens, skipping the cells that no change affects makes no difference" {
+  set_time_limit(120s)
+  cells = album_of(samples.demo_pictures().map(art => source_of(art)))
+  tiles: TileSet = List.filled_by(each(3, 40), i => cells.kinds[29 * i].cell.pattern)
+  var layout = Layout.of(cells, tiles, 0.2), forgetful = Layout.of(cells, tiles, 0.2)
+  layout.refine(cells, pinned: 0)
+  forgetful.refine_forgetfully(cells)
+  expect layout.board.tiles == forgetful.board.tiles
+  expect layout.placements() == forgetful.placements()
 }

@@ -196,3 +196,11 @@ test "it reads or refuses a file as the plain version does" (
 
   expect decode(file) == expected
 }
+
+test "a picture that takes several chunks reads back" {
+  set_time_limit(120s)
+  var rng = random.new(1)
+  source = picture.paint(600, 600, (_, _) => Color.of_packed(u32.wrap(rng.next())))
+  file = encode(source)
+  expect file.size > 1 << 20 and decode(file).picture == source
+}

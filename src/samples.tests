@@ -73,3 +73,11 @@ pub fn sketchy_source(colors: [Color; 4], seed: Int) -> Source {
 
   source_of(art)
 }
+
+const title_png: [u8] = embed "../demo/title.png"
+const wires_png: [u8] = embed "../demo/wires.png"
+const spheres_png: [u8] = embed "../demo/spheres.png"
+
+pub fn demo_pictures() -> List<Picture> {
+  [title_png, wires_png, spheres_png].map(file => png.decode(file).picture)
+}

@@ -3,7 +3,6 @@ import ./picture { Color, Picture, gray }
 import ./plain/cell as plain_cell
 import ./plain/layout as plain_layout
 import ./plain/merge as plain_merge
-import ./png
 import ./source { Source }
 import ./samples {
   Stamp, album_of, picture_of, random_patterns, sketchy_source, source_of, strip_of,
@@ -128,14 +127,10 @@ test "protected cells may use the whole budget, but no more" {
   ) fails :too_many_patterns(257)
 }
 
-const title_png: [u8] = embed "../demo/title.png"
-const wires_png: [u8] = embed "../demo/wires.png"
-const spheres_png: [u8] = embed "../demo/spheres.png"
-
 test "the middles of the demo's pictures get the plain version's tiles and placements" {
   set_time_limit(120s)
-  sources = [png.decode(title_png), png.decode(wires_png), png.decode(spheres_png)].map(image => {
-    source_of(picture.paint(96, 64, (x, y) => image.picture.at(112 + x, 64 + y)))
+  sources = samples.demo_pictures().map(art => {
+    source_of(picture.paint(96, 64, (x, y) => art.at(112 + x, 64 + y)))
   })
 
   cells = sources.flat_map(art => plain_cell.cut(art))
