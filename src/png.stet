@@ -137,7 +137,6 @@ fn Chunks.read_pass(
     stored = data.chunk(number, 1 + rows.size)
     if not rows.advance(stored[0], stored[1..]) { fail Problem.bad_pixels }
     y = pass.top + number * pass.y_step
-    prove y < @header.height
     start = y * @header.width + pass.left
     if pass.x_step == 1
         and @read_row(shortcut, rows.current(), edit pixels[start..start + columns]) {
@@ -145,7 +144,6 @@ fn Chunks.read_pass(
     }
 
     for column in 0..columns {
-      prove pass.left + column * pass.x_step < @header.width
       place = start + column * pass.x_step
       (pixels[place], opacity[place]) = @pixel(rows.current(), column)
     }

@@ -24,11 +24,13 @@ pub type Tile = u64
 
 pub fn bit_for(spot: Spot) -> Tile { u64(1) << (63 - spot) }
 
-pub fn has_ink(tile: Tile, spot: Spot) -> Bool {
-  // A tile is a byte for each row, top row first, and a row's highest bit is its leftmost pixel.
-  claim result == ((tile.be_bytes()[spot / 8] >> (7 - spot % 8)) % 2 == 1) by { cases spot }
+pub fn has_ink(tile: Tile, spot: Spot) -> Bool { (tile & bit_for(spot)) != 0 }
 
-  (tile & bit_for(spot)) != 0
+// A tile is a byte for each row, top row first, and a row's highest bit is its leftmost pixel.
+pub proof fn ink_is_laid_out_in_rows(tile: Tile, spot: Spot) {
+  claim has_ink(tile, spot) == ((tile.be_bytes()[spot / 8] >> (7 - spot % 8)) % 2 == 1) by {
+    cases spot
+  }
 }
 
 pub data Flip { horizontal: Bool = false, vertical: Bool = false }
