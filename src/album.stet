@@ -43,7 +43,9 @@ pub fn Page.corner_of(self, index: Size) -> (Size, Size) {
   ((index - @start) % @columns * side, (index - @start) / @columns * side)
 }
 
-// The kinds are in the order in which they first appear, and `kind_of` has one for each cell.
+// The kinds are in the order in which they first appear, and `kind_of` has one for each cell. Only
+// the proofs have `sources`, the pictures as they went in, and `originals`, each kind's cell in
+// them.
 pub type Album {
   pub readonly kinds: List<Kind>,
   pub readonly kind_of: List<u32>,
@@ -193,12 +195,8 @@ pub simd fn Album.source(self, number: Size) -> Source {
   var painted = picture.all_black(side * page.columns, side * page.rows)
   for row in 0..page.rows {
     invariant painted.width == art.picture.width and painted.height == art.picture.height
-    invariant every y in 0..8 * row {
-      every x in 0..painted.width { painted.pixel(x, y) == art.picture.pixel(x, y) }
-    }
 
     for column in 0..page.columns {
-      invariant painted.width == art.picture.width and painted.height == art.picture.height
       invariant every y in 0..8 * row + 8 {
         every x in 0..painted.width {
           if y < 8 * row or x < 8 * column { painted.pixel(x, y) == art.picture.pixel(x, y) }
@@ -354,8 +352,6 @@ pub fn Binder.add(edit self, cutting: Cutting) {
 
   page = Page { start: @kind_of.size, columns: cutting.columns, rows: cutting.rows }
   @seen.add_cells(cutting, edit @kind_of)
-  prove page.lists(cutting.art, @kind_of, @seen.originals)
-  prove every n in 0..@pages.size { @pages[n].lists(@sources[n], @kind_of, @seen.originals) }
   @pages.push(page)
   @sources = proof_only(@sources + [cutting.art])
 }
@@ -370,17 +366,7 @@ fn Collection.add_cells(edit self, cutting: Cutting, edit kind_of: List<u32>) {
 
   claim every kind in old @originals.size..@originals.size { kind_of.has(kind) }
 
-  for done in 0..cutting.cells.size {
-    invariant (old @originals).is_prefix_of(@originals) and (old kind_of).is_prefix_of(kind_of)
-    invariant kind_of.size == start + done
-    invariant every cell in 0..done {
-      @originals.get(kind_of[start + cell]) == Original.of(cutting.art, cell)
-    }
-
-    invariant every kind in old @originals.size..@originals.size { kind_of.has(kind) }
-
-    kind_of.push(@kind_for(cutting, done))
-  }
+  for done in 0..cutting.cells.size { kind_of.push(@kind_for(cutting, done)) }
 }
 
 const kinds_per_task = 512
@@ -390,15 +376,8 @@ pub fn Binder.finish(take self) -> Album {
 
   Binder { seen, kind_of, pages, sources } = take self
   Collection { kinds, shelves, originals, .. } = take seen
-  spec cut = kinds
   var colored = kinds
-  colored.parallel_chunks(kinds_per_task, (_, edit part) => {
-    invariant colored.size == cut.size and every k in 0..colored.size {
-      colored[k].pixels_at == cut[k].pixels_at and colored[k].cell.is_recoloring_of(cut[k].cell)
-    }
-
-    color_kinds(edit part, shelves)
-  })
+  colored.parallel_chunks(kinds_per_task, (_, edit part) => color_kinds(edit part, shelves))
 
   Album { kinds: colored, kind_of, pages, shelves, sources, originals }
 }

@@ -33,14 +33,7 @@ pub fn Slots.of(cells: Album) -> Slots {
   spec keys = slot_of
   ends = number_in_order(edit slot_of, shares + shares)
   var slots = List.filled(ends.last() else 0, Slot { kind: 0, index: 0, columns: 0 })
-  prove every i in 0..slot_of.size {
-    every j in 0..slot_of.size {
-      if slot_of[i] == slot_of[j] { cells.kind_of[i] == cells.kind_of[j] }
-    }
-  }
-
   for number, page in cells.pages {
-    invariant album.start_of(cells.pages, number) <= slot_of.size
     invariant every i in 0..album.start_of(cells.pages, number) {
       slots.get(slot_of[i])?.kind == cells.kind_of[i]
     }
@@ -79,12 +72,8 @@ fn sorting_keys(cells: Album) -> List<u32> {
     invariant are_keys_for(cells, keys)
 
     for row in 0..page.rows {
-      invariant are_keys_for(cells, keys)
-
       start = page.start + row * page.columns
       for index in start + 1 - row % 2..start + page.columns by 2 {
-        invariant are_keys_for(cells, keys)
-
         keys[index] = cells.kind_of[index] + u32(cells.kinds.size)
       }
     }
@@ -104,10 +93,7 @@ fn number_in_order(edit keys: [u32], shares: [Bool]) -> List<u32> {
   }
 
   var next = List.filled(shares.size, u32(0))
-  for i, key in keys {
-    invariant next.size == shares.size
-    invariant every k in 0..next.size { next[k] == places_for(k, keys[..i], shares) }
-
+  for key in keys {
     next[key] = if shares[key] { 1 } else { next[key] + 1 }
   }
 
@@ -129,7 +115,6 @@ fn number_in_order(edit keys: [u32], shares: [Bool]) -> List<u32> {
 
   spec starts = next
   for i in 0..keys.size {
-    invariant next.size == shares.size
     invariant every j in i..keys.size { keys[j] == given[j] }
     invariant every k in 0..next.size {
       next[k] == starts[k] + if shares[k] { 0 } else { given[..i].count(one => one == k) }
@@ -140,7 +125,6 @@ fn number_in_order(edit keys: [u32], shares: [Bool]) -> List<u32> {
     }
 
     key = keys[i]
-    prove given[..i].count(one => one == key) < given.count(one => one == key)
     keys[i] = next[key]
     next[key] += u32(Int(not shares[key]))
   }

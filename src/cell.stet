@@ -79,8 +79,6 @@ pub fn choose_colors(edit cells: [Cell], pixels_of: fn(Cell, Int) -> Pixels) {
 
   var stacked = Stack.new(), pixels = [[picture.black; 64]; lanes]
   for first in 0..cells.size by lanes {
-    invariant every i in 0..cells.size { cells[i].is_recoloring_of((old cells)[i]) }
-
     edit batch = cells[first..min(first + lanes, cells.size)]
     for lane in 0..lanes {
       member = min(lane, batch.size - 1)
@@ -90,8 +88,6 @@ pub fn choose_colors(edit cells: [Cell], pixels_of: fn(Cell, Int) -> Pixels) {
     stacked.load(pixels)
     typical = stacked.typical_colors()
     for lane in 0..batch.size {
-      invariant every i in 0..batch.size { batch[i].is_recoloring_of((old cells)[first + i]) }
-
       edit one = batch[lane]
       if one.has_extra_colors or not one.is_flat() { one.typical = Color.of_packed(typical[lane]) }
     }
@@ -99,8 +95,6 @@ pub fn choose_colors(edit cells: [Cell], pixels_of: fn(Cell, Int) -> Pixels) {
     if not batch.any(one => one.has_extra_colors) { continue }
     split = stacked.split()
     for lane in 0..batch.size {
-      invariant every i in 0..batch.size { batch[i].is_recoloring_of((old cells)[first + i]) }
-
       edit one = batch[lane]
       if one.has_extra_colors {
         one.pattern = split.pattern(lane)
@@ -176,13 +170,10 @@ pub proof fn only_own_shape_is_exact(cell: Cell, pixels: Pixels, tiles: [Tile], 
   claim cell.is_served_by(tiles)
 
   prove every spot in 0..64 { pixels[spot] == placed.paper or pixels[spot] == placed.ink }
-  prove not cell.has_extra_colors
 
   if cell.paper != cell.ink {
     pose = Pose { flip: placed.flip, is_inverted: placed.paper != cell.paper }
     flipped = placed.flip.apply(tiles[placed.tile])
-    prove placed.paper != placed.ink
-      and placed.ink == if pose.is_inverted { cell.paper } else { cell.ink }
     prove every spot in 0..64 {
       pixels[spot] == if tile.has_ink(flipped, spot) { placed.ink } else { placed.paper }
     }

@@ -53,17 +53,11 @@ pub fn assess(art: Source, crossings: [Crossings], preview: Picture) -> Damage {
   var tints = List.filled(width, u8(0)), changes = List.filled(width, u8(0))
   for row in 0..art.rows() {
     invariant map.width == width and map.height == preview.height
-    invariant shows_damage_above(map, art, preview, 8 * row)
     invariant changed_pixels == differences(art.picture.pixels, preview.pixels, 8 * row * width)
 
     set_tints(art.is_protected.chunk(row, columns), edit tints)
-    prove every x in 0..width {
-      tints[x] == if art.is_protected[row * columns + x / 8] { 70 } else { 0 }
-    }
-
     changes.fill(0)
     for y in side * row..side * (row + 1) {
-      invariant map.width == width and map.height == preview.height
       invariant shows_damage_above(map, art, preview, y)
       invariant changed_pixels == differences(art.picture.pixels, preview.pixels, y * width)
 
@@ -79,7 +73,6 @@ pub fn assess(art: Source, crossings: [Crossings], preview: Picture) -> Damage {
     }
 
     for column in 0..columns {
-      invariant map.width == width and map.height == preview.height
       invariant shows_damage_above(map, art, preview, 8 * row + 8)
 
       if changes.load_le64(side * column) == 0 { continue }
@@ -184,8 +177,6 @@ fn mark_breaks(
 
   var broken: Tile = 0
   crossings.each((exit, crossing) => {
-    invariant only_marks_changes(map, old map, art, preview)
-
     (x, y) = (corner.0 + crossing.spot % side, corner.1 + crossing.spot / side)
     pixel = y * art.width + x
     if art.pixels[pixel] == preview.pixels[pixel] { return }

@@ -25,12 +25,7 @@ pub fn encode_tiles(tiles: TileSet) -> List<u8> {
   claim holds_tiles(result, tiles)
 
   var file = List<u8>()
-  for done, pattern in tiles {
-    invariant holds_tiles(file, tiles[..done])
-
-    file.put_be64(pattern)
-  }
-
+  for pattern in tiles { file.put_be64(pattern) }
   file
 }
 
@@ -68,12 +63,6 @@ spec fn holds_cell(file: [u8], at: Int, cell: Placement) -> Bool {
     and file[at + 1] == Int(cell.flip.horizontal) + 2 * Int(cell.flip.vertical)
     and Color { red: file[at + 2], green: file[at + 3], blue: file[at + 4] } == cell.paper
     and Color { red: file[at + 5], green: file[at + 6], blue: file[at + 7] } == cell.ink
-}
-
-// A file can't be the map of two screens.
-pub proof fn holds_one_screen(file: [u8], a: Screen, b: Screen, tiles_checksum: u32) {
-  require holds_screen(file, a, tiles_checksum), holds_screen(file, b, tiles_checksum)
-  claim a == b
 }
 
 pub fn encode_map(screen: Screen, tiles: TileSet) -> List<u8> {

@@ -43,14 +43,9 @@ pub fn Layout.of(cells: Album, take tiles: TileSet, line_weight: F32) -> Layout 
 
   Slots { slots, first_odd, slot_of } = Slots.of(cells)
   positions = positions_of(tiles)
-  spec dealt = slots
   var marked = slots
   var shown = List.filled(marked.size, Shown { placement: machine.blank, earlier_tile: 0 })
   parallel.each_index(marked.size, i => {
-    invariant marked.size == dealt.size and shown.size == dealt.size
-    invariant every k in 0..marked.size { marked[k].kind == dealt[k].kind }
-    invariant every k in 0..i { is_settled_slot(cells, tiles, marked[k], shown[k].placement) }
-
     target = cells.kinds[marked[i].kind].cell
     own = place_own_pattern(cells, marked[i].kind, tiles, positions)
     marked[i].is_exact = own is not none and not target.has_extra_colors
@@ -81,7 +76,6 @@ pub fn Layout.refine(edit self, cells: Album, pinned: Size) {
   @improve_placements(cells, 0, @slots.size, @turn(:as_painted, []))
   for _ in 0..refining_rounds {
     invariant if (old self).is_settled(cells) { @is_settled(cells) }
-    invariant keeps_pinned(@board.tiles, old @board.tiles, pinned)
 
     @board.step += 1
     redrawn = @improve_tiles(cells, pinned)
@@ -90,9 +84,6 @@ pub fn Layout.refine(edit self, cells: Album, pinned: Size) {
     // If two neighbors moved at once, each could go to meet the line that the other has just left.
     next = @turn(:as_placed, redrawn)
     for (start, end) in [(0, @first_odd), (@first_odd, @slots.size)] {
-      invariant if (old self).is_settled(cells) { @is_settled(cells) }
-      invariant keeps_pinned(@board.tiles, old @board.tiles, pinned)
-
       @board.step += 1
       @improve_placements(cells, start, end, next)
     }
@@ -119,11 +110,7 @@ fn Layout.improve_placements(edit self, cells: Album, start: Size, end: Size, ne
   for moves in next.play(cells, @board, edit @slots, start, end) {
     invariant if (old self).is_settled(cells) { @is_settled(cells) }
 
-    for move in moves {
-      invariant if (old self).is_settled(cells) { @is_settled(cells) }
-
-      @board.shown[move.slot].change(move.to, @board.step)
-    }
+    for move in moves { @board.shown[move.slot].change(move.to, @board.step) }
   }
 }
 
@@ -138,12 +125,7 @@ fn positions_of(tiles: TileSet) -> Map<Tile, u8> {
   claim finds_shapes(result, tiles)
 
   var positions = Map<Tile, u8>()
-  for i, one in tiles {
-    invariant finds_shapes(positions, tiles[..i])
-
-    positions[canonical(one)] = u8(i)
-  }
-
+  for i, one in tiles { positions[canonical(one)] = u8(i) }
   positions
 }
 
@@ -180,7 +162,6 @@ fn Layout.follow_tiles(edit self, cells: Album, redrawn: [Size]) {
   edit slots = @slots[..]
   edit shown = @board.shown[..]
   parallel.each_index(slots.size, i => {
-    invariant every k in 0..slots.size { slots[k].kind == (old @slots)[k].kind }
     invariant every k in 0..i {
       k < shown.size and is_settled_slot(cells, tiles, slots[k], shown[k].placement)
     }
@@ -236,9 +217,6 @@ fn Layout.improve_tiles(edit self, cells: Album, pinned: Size) -> List<Size> {
 
   var redrawn = List<Size>()
   for position in pinned..@board.tiles.size {
-    invariant keeps_pinned(@board.tiles, old @board.tiles, pinned)
-    invariant if redrawn.is_empty() { @board.tiles == old @board.tiles }
-
     improved = total_demand(@sums, position).improve(@board.tiles[position])
     if replace(edit @board.tiles[position], improved) != improved { redrawn.push(position) }
   }

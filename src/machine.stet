@@ -69,13 +69,7 @@ pub simd fn Screen.draw(self, tiles: [Tile]) -> Picture {
   simd512.enable()
   var drawn = picture.all_black(8 * @columns, 8 * @rows)
   for row in 0..@rows {
-    invariant drawn.width == 8 * @columns and drawn.height == 8 * @rows
-    invariant every y in 0..8 * row {
-      every x in 0..drawn.width { drawn.pixel(x, y) == @shows(tiles, x, y) }
-    }
-
     for column in 0..@columns {
-      invariant drawn.width == 8 * @columns and drawn.height == 8 * @rows
       invariant every y in 0..8 * row + 8 {
         every x in 0..drawn.width {
           if y < 8 * row or x < 8 * column { drawn.pixel(x, y) == @shows(tiles, x, y) }

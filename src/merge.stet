@@ -7,8 +7,8 @@ import ./cell { Cell }
 import ./demand { Demand }
 import ./machine { TileCount }
 import ./rivals { Fate, Rivals }
+import ./rules { Scope }
 import ./search
-import ./source { Scope }
 import ./tile { Pose, Tile, canonical, shape_of }
 
 // Tiles, and for each the group of cells that use it. Protected cells need the first `pinned`
@@ -84,18 +84,6 @@ fn add_groups(
   claim every shape, _ in positions { (old positions).has(shape) or is_needed(shape, cells, scope) }
 
   for i, kind in cells.kinds {
-    invariant have_shapes(members, cells)
-    invariant (old positions).entry_list().is_prefix_of(positions.entry_list())
-    invariant every done in cells.kinds[..i] {
-      if not done.cell.is_flat() and done.cell.is_protected == takes_protected {
-        positions.has(shape_of(done.cell.pattern))
-      }
-    }
-
-    invariant every shape, _ in positions {
-      (old positions).has(shape) or is_needed(shape, cells, scope)
-    }
-
     if kind.cell.is_flat() or kind.cell.is_protected != takes_protected { continue }
     edit member = members[i]
     member.position = positions.get_or_insert(member.tile, u32(groups.size))
@@ -171,11 +159,7 @@ pub fn Groups.shrink(edit self, cells: Album, budget: TileCount) {
 
   if @tiles.size <= budget { return }
   var others = Rivals.of(@tiles)
-  while @tiles.size > budget {
-    invariant @pinned == old @pinned and have_same_start(@tiles, old @tiles, @pinned)
-
-    @merge_cheapest(cells, edit others, @tiles.size - budget)
-  }
+  while @tiles.size > budget { @merge_cheapest(cells, edit others, @tiles.size - budget) }
 }
 
 // The cells of group `from` could show the tile of group `into`.
@@ -228,8 +212,6 @@ fn renew_offers(
 
   var ranks = List.filled(groups.size, u64(0))
   for i in 0..groups.size {
-    invariant ranks.size == groups.size and every k in 0..i { u32.wrap(ranks[k]) >= first }
-
     if groups.get(i + album.prefetch_distance) is some(later) and later.sum is none {
       cells.prefetch(later.kind)
     }
@@ -266,8 +248,6 @@ fn Groups.merge_cheapest(edit self, cells: Album, edit others: Rivals, excess: S
   var fates = List.filled(@tiles.size, Fate.untouched), merges = List<Merge>()
   wanted = excess.ceil_div(excess_per_merge)
   for rank in @make_offers(cells, edit others)[..excess] {
-    invariant fates.size == @tiles.size and every i in 0..@pinned { fates[i] is not :removed }
-
     if merges.size == wanted { break }
     from = Size(u32.wrap(rank))
     into = others.best_for(from)
@@ -283,7 +263,6 @@ fn Groups.merge_cheapest(edit self, cells: Album, edit others: Rivals, excess: S
   grown = parallel.map(merges.chunks_by(merge => merge.into), joining => @grow(cells, joining))
   for (position, pattern, sum) in take grown {
     invariant fates.size == @tiles.size and every i in 0..@pinned { fates[i] is not :removed }
-    invariant have_same_start(@tiles, old @tiles, @pinned)
 
     (@groups[position].sum, @groups[position].offer) = (sum, none)
     if replace(edit @tiles[position], pattern) != pattern { fates[position] = :redrawn }
@@ -317,12 +296,6 @@ fn remove_groups<T>(edit items: List<T>, fates: [Fate]) {
   }
 
   for position in reverse 0..fates.size {
-    invariant every count in 0..min(fates.size, old items.size) + 1 {
-      if every i in 0..count { fates[i] is not :removed } {
-        have_same_start(items, old items, count)
-      }
-    }
-
     if fates[position] is :removed { _ = items.swap_remove(position) }
   }
 }

@@ -95,12 +95,6 @@ fn draw_files(tile_file: [u8], map_file: [u8]) -> Picture {
 
   tiles = formats.decode_tiles(tile_file) catch _ { panic("a new tile set can be read") }
   screen = formats.decode_map(map_file, tiles) catch _ { panic("a new map can be read") }
-  prove every other: Screen {
-    if formats.holds_screen(map_file, other, formats.checksum(tiles)) { other == screen }
-  } by {
-    formats.holds_one_screen(map_file, other, screen, formats.checksum(tiles))
-  }
-
   screen.draw(tiles)
 }
 

@@ -44,8 +44,6 @@ pub inline fn Picture.cell_at(self, left: Size, top: Size) -> Pixels {
 
   var pixels = [black; 64]
   for y in 0..8 {
-    invariant every spot in 0..8 * y { pixels[spot] == @pixel(left + spot % 8, top + spot / 8) }
-
     start = (top + y) * @width + left
     pixels[8 * y..8 * y + 8].copy_from(@pixels[start..start + 8])
   }
@@ -68,7 +66,6 @@ pub inline fn Picture.set_cell(edit self, left: Size, top: Size, cell: Pixels) {
   }
 
   for y in 0..8 {
-    invariant @width == old @width and @height == old @height
     invariant every row in 0..@height {
       every x in 0..@width {
         @pixel(x, row)

@@ -132,8 +132,6 @@ fn Chunks.read_pass(
   columns = @header.columns(pass)
   var rows = Rows.new(@header.bytes_for(columns), @header.bytes_for(1))
   for number in 0..@header.rows(pass) {
-    invariant rows.size == @header.bytes_for(columns)
-
     stored = data.chunk(number, 1 + rows.size)
     if not rows.advance(stored[0], stored[1..]) { fail Problem.bad_pixels }
     y = pass.top + number * pass.y_step
@@ -300,7 +298,7 @@ fn Chunks.opacity_of(self, samples: [Int]) -> u8 {
 fn sample(row: [u8], index: Size, depth: Depth) -> Int {
   require (index + 1) * depth <= 8 * row.size
   claim 0 <= result < 1 << depth
-  claim if depth <= 8 { result == png_rows.packed_sample(row, index, depth) } by { cases depth }
+  claim if depth <= 8 { result == png_rows.packed_sample(row, index, depth) }
 
   if depth == 16 { return row.load_be16(2 * index) }
   bit = index * depth
@@ -337,8 +335,6 @@ fn rows_of(source: Picture) -> List<u8> {
   stride = 1 + 3 * source.width
   var data = List.filled(stride * source.height, u8(0))
   for y in 0..source.height {
-    invariant data.size == stride * source.height
-    invariant every done in 0..y { holds_row(data, source, done) }
     invariant every at in stride * y..data.size { data[at] == 0 }
 
     png_rows.write_rgb(

@@ -114,7 +114,6 @@ inline fn Rows.add_guesses(edit self, filter: u8, stored: [u8]) {
   while at < stored.size {
     invariant at == 0 or step <= at < stored.size + step
     invariant is_unfiltered(row, at, filter, padded, above, step)
-    invariant every k in 0..widest { 0 <= left[k] <= 255 and 0 <= corner[k] <= 255 }
     invariant every k in 0..step {
       left[k] == (row.get(at - step + k) else 0) and corner[k] == (above.get(at - step + k) else 0)
     }
@@ -304,16 +303,12 @@ fn unpack(row: [u8], depth: Depth) -> List<u8> {
   (table, step) = (unpacked[depth / 2][..], 8 / depth)
   var samples = List.filled(row.size * step + 8, u8(0))
   for i, byte in row {
-    invariant samples.size == row.size * step + 8
-    invariant every k in 0..i * step { samples[k] == packed_sample(row, k, depth) }
-
     samples.store_le64(i * step, table[byte])
     prove every k in 0..step { samples[i * step + k] == u8.wrap(table[byte] >> (8 * k)) }
     prove every k in 0..step {
       samples[i * step + k] == packed_sample(row, i * step + k, depth)
     } by {
       table_unpacks(depth, byte, k)
-      cases depth
     }
   }
 

@@ -296,7 +296,6 @@ simd fn Seekers.offer(edit self, finds: [Find], blocks: [Block]) {
       has_had(@shortlists[earlier.seat], earlier, blocks[earlier.block])
     }
 
-    spec before = self
     known = offered(@shortlists[find.seat], find, blocks[find.block])
     proof lower_limit_is_safe(
       @queries[find.seat],
@@ -364,12 +363,10 @@ inline fn SeatQueue.of(marks: [u16; seekers_per_task]) -> SeatQueue {
   var seats: Seats = [0; seekers_per_task / 64], words = u64(0)
   for word in 0..seats.size {
     invariant every seat in 0..64 * word { has_seat(seats, seat) == (marks[seat] != 0) }
-    invariant every bit in 0..64 { has_bit(words, bit) == (bit < word and seats[bit] != 0) }
 
     low = masks.bitmask_x32(k => marks[64 * word + k] != 0)
     high = masks.bitmask_x32(k => marks[64 * word + 32 + k] != 0)
     seats[word] = u64(low) | (u64(high) << 32)
-    prove every k in 0..64 { has_bit(seats[word], k) == (marks[64 * word + k] != 0) }
     words |= u64(Int(seats[word] != 0)) << word
   }
 
@@ -483,10 +480,6 @@ simd fn Seekers.compare_parts(
   simd512.enable()
   (rows, energies) = (copy folded, copy block.energy_levels)
   for word in 0..@count.ceil_div(64) {
-    invariant every seat in 0..min(64 * word, @count) {
-      if has_seat(near, seat) and @wants_any(seat, block) { hopes[seat] != 0 }
-    }
-
     var bits = near[word]
     while bits != 0 {
       invariant every seat in 0..min(64 * word + 64, @count) {
@@ -563,9 +556,6 @@ inline fn Seekers.compare_poses(
   block = blocks[number]
   var waiting = SeatQueue.of(hopes)
   while waiting.words != 0 {
-    invariant old found <= found <= finds.size
-      and every i in 0..old found { identical(finds[i], (old finds)[i]) }
-    invariant @are_true(finds[..found], blocks)
     invariant every seat in 0..@count {
       has_seat(waiting.seats, seat) or every k in 0..lanes {
         if @wants(seat, block, k) { is_pending(finds[..found], seat, number, k) }
@@ -580,8 +570,6 @@ inline fn Seekers.compare_poses(
       is_rival & (costs[k] <= @shortlists[seat].limit)
     })
 
-    prove every k in 0..lanes { identical(costs[k], @match_for(seat, block, k).cost) }
-    prove every k in 0..lanes { has_bit(cheap, k) == @wants(seat, block, k) }
     finds[found] = Find { costs, cheap, seat: u16(seat), block: u32(number) }
     found += Int(cheap != 0)
   }

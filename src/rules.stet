@@ -2,8 +2,11 @@
 // and marks, and what the machine shows. None of this is built.
 
 import ./machine { Screen, TileSet }
-import ./source { Scope, Source }
+import ./source { Source }
 import ./tile { Tile }
+
+// The cells that a rule is about.
+pub type Scope = protected | all
 
 pub spec fn covers(scope: Scope, art: Source, cell: Int) -> Bool {
   scope is :all or art.is_protected.get(cell) == true

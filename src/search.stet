@@ -192,18 +192,9 @@ inline fn Query.of_levels(levels: [i32; 64], weight: Weight) -> Query {
       | (u32(bytes[4 * k + 3]) << 24)
   }
 
-  prove every k in 0..16 {
-    every x in 0..4 { signed_byte(halves[k], x) == levels[number_at(4 * k + x)] }
-  }
-
   for k in 0..8 { words[k] = joined(halves[2 * k], halves[2 * k + 1]) }
-  prove every part in 0..4 {
-    every i in 0..16 { level_in(words, part, i) == levels[16 * part + i] }
-  }
 
   for part in 0..4 {
-    invariant every done in 0..part { i32.wrap(totals[done]) == -2 * total_level(words, done) }
-
     var total = i32(0)
     for k in 0..16 { total = total +% levels[16 * part + k] }
     totals[part] = u32.wrap(total *% -offset)
@@ -248,12 +239,6 @@ pub inline fn fold_tiles(tiles: [Tile; lanes]) -> Rows {
   }
 
   for y in 0..4 {
-    invariant every row in 0..16 {
-      every t in 0..lanes {
-        if row % 4 < y { is_folded_row(rows[row][t], tiles[t], row / 4, row % 4) }
-      }
-    }
-
     for k in 0..lanes {
       invariant every row in 0..16 {
         every t in 0..lanes {
@@ -536,7 +521,6 @@ pub simd fn Catalog.best(self, query: Query) -> Match {
     }
 
     costs = query.costs(block.rows, block.energies)
-    prove every k in 0..lanes { identical(costs[k], block.cost_at(query, k)) }
     for k in 0..lanes {
       positions[k] = if costs[k] < least[k] { block.positions[k] } else { positions[k] }
       least[k] = if costs[k] < least[k] { costs[k] } else { least[k] }
@@ -549,9 +533,6 @@ pub simd fn Catalog.best(self, query: Query) -> Match {
   cost = smaller(smaller(quarter[0], quarter[2]), smaller(quarter[1], quarter[3]))
   prove every k in 0..lanes { cost <= least[k] }
   for k in 0..lanes {
-    invariant position == no_tile
-      or any lane in 0..k { positions[lane] == position and least[lane] == cost }
-
     position = min(position, if least[k] == cost { positions[k] } else { no_tile })
   }
 

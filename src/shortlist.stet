@@ -91,8 +91,6 @@ inline fn Ranking.insert(edit self, position: u32, cost: F32) {
 pub inline fn Shortlist.renumber(edit self, new_position: fn(u32) -> u32?) {
   var kept = Ranking {}
   for k in 0..length {
-    invariant kept.positions[0] == no_tile or kept.costs[0] < @limit
-
     if @ranking.costs[k] < @limit and new_position(@ranking.positions[k]) is some(position) {
       kept.insert(position, @ranking.costs[k])
     }

@@ -103,10 +103,6 @@ inline fn half_folds(pattern: Tile) -> [[HalfFold; 16]; 4] {
 
   var halves: [[HalfFold; 16]; 4] = [[0; 16]; 4]
   for i in 0..16 {
-    invariant every part in 0..4 {
-      every done in 0..i { halves[part][done] == half_fold(pattern, part, done) }
-    }
-
     (x, y) = (i % 4, i / 4)
     (top_left, top_right) = (ink_at(pattern, x, y), ink_at(pattern, 7 - x, y))
     (low_left, low_right) = (ink_at(pattern, x, 7 - y), ink_at(pattern, 7 - x, 7 - y))
@@ -114,9 +110,7 @@ inline fn half_folds(pattern: Tile) -> [[HalfFold; 16]; 4] {
     halves[1][i] = top_left - top_right + low_left - low_right
     halves[2][i] = top_left + top_right - low_left - low_right
     halves[3][i] = top_left - top_right - low_left + low_right
-    prove every part in 0..4 { halves[part][i] == half_fold(pattern, part, i) } by {
-      unfold half_fold(pattern, part, i)
-    }
+    prove every part in 0..4 { halves[part][i] == half_fold(pattern, part, i) }
   }
 
   halves
@@ -127,7 +121,7 @@ inline fn ink_at(pattern: Tile, x: Int, y: Int) -> i32 {
 }
 
 inline fn pack_sizes(amounts: [i32; 4]) -> u32 {
-  require every amount in amounts { -255 <= amount <= 255 }
+  proved require every amount in amounts { -255 <= amount <= 255 }
   claim every part in 0..4 { unsigned_byte(result, part) == amounts[part].abs() }
 
   var word = u32(0)
@@ -307,6 +301,8 @@ pub proof fn cheap_tile_scores_enough(
     agreement = query.best_agreement(other.tile)
     sketches_bound_every_pose(query, outline, other)
     rounding_is_made_up_for(other.energy, query.weight, i32(agreement), limit)
+
+    // This is the floor under the cost, in grains. Dividing it by the step gives the claim.
     prove outline.step * outline.score_of(other)
       >= -(grains_per_cost * whole_limit(limit) + outline.rest)
   }

@@ -105,7 +105,6 @@ pub fn Source.protect(edit self, mask: Image) {
   (width, columns) = (@picture.width, @columns())
   var marks = List.filled(width, u8(0))
   for y in 0..@picture.height {
-    invariant @picture == old @picture and marks.size == width
     invariant every cell in 0..@is_protected.size {
       @is_protected[cell]
         == ((old @is_protected)[cell] or marks_cell_above(mask, cell % columns, cell / columns, y))
@@ -118,12 +117,7 @@ pub fn Source.protect(edit self, mask: Image) {
     }
 
     prove every x in 0..width { (marks[x] != 0) == is_marked(mask, x, y) }
-    spec before = @is_protected
     protect_marked(marks, edit @is_protected.chunk(y / side, columns))
-    prove every cell in 0..@is_protected.size {
-      @is_protected[cell]
-        == (before[cell] or (cell / columns == y / 8 and marks_row(mask, cell % columns, y)))
-    }
   }
 }
 
@@ -182,6 +176,3 @@ pub proof fn pixel_is_in_its_cell(art: Source, x: Size, y: Size) {
   claim 0 <= art.cell_of(x, y) < art.is_protected.size
   claim art.pixels_of(art.cell_of(x, y))[tile.spot_at(x, y)] == art.picture.pixel(x, y)
 }
-
-// The cells that a rule is about.
-pub type Scope = protected | all

@@ -9,8 +9,8 @@ import ./cell
 import ./layout { Layout }
 import ./machine { Screen, TileCount, TileSet, max_tiles }
 import ./merge { Groups }
-import ./rules
-import ./source { Scope }
+import ./rules { Scope }
+import ./source
 import ./tile { Tile, shape_of }
 
 // How much a broken line matters, as a percentage of the usual amount.

@@ -28,9 +28,7 @@ pub fn has_ink(tile: Tile, spot: Spot) -> Bool { (tile & bit_for(spot)) != 0 }
 
 // A tile is a byte for each row, top row first, and a row's highest bit is its leftmost pixel.
 pub proof fn ink_is_laid_out_in_rows(tile: Tile, spot: Spot) {
-  claim has_ink(tile, spot) == ((tile.be_bytes()[spot / 8] >> (7 - spot % 8)) % 2 == 1) by {
-    cases spot
-  }
+  claim has_ink(tile, spot) == ((tile.be_bytes()[spot / 8] >> (7 - spot % 8)) % 2 == 1)
 }
 
 pub data Flip { horizontal: Bool = false, vertical: Bool = false }
@@ -123,10 +121,7 @@ pub proof fn poses_count_as_one(tile: Tile, pose: Pose) {
   each_step_keeps_shape(tile)
   each_step_keeps_shape(first)
   each_step_keeps_shape(second)
-  prove shape_of(third) == shape_of(tile)
-  prove pose.apply(tile) == third by {
-    cases pose.flip.horizontal, pose.flip.vertical, pose.is_inverted
-  }
+  prove pose.apply(tile) == third
 }
 
 pub proof fn shape_has_its_own_shape(tile: Tile) {

@@ -65,7 +65,6 @@ fn Turn.play_part(self, cells: Album, state: Board, edit slots: [Slot], first: S
 
   var askers = List<Size>()
   for i in 0..slots.size {
-    invariant keeps_kinds(slots, old slots)
     invariant every asker in askers { slots.get(asker)?.is_exact == false }
 
     if @has_question(cells, state, edit slots[i]) { askers.push(i) }
@@ -75,7 +74,6 @@ fn Turn.play_part(self, cells: Album, state: Board, edit slots: [Slot], first: S
   var questions = List<Question>(), errors = List<Shade>(), answers = List<Answer>()
   var chooser = Chooser.new(), chosen = List<Placement>(), choices = List<(Size, Size)>()
   for turn, i in askers {
-    invariant keeps_kinds(slots, old slots)
     invariant every (asker, _) in choices { (old slots).get(asker)?.is_exact == false }
 
     if askers.get(turn + album.prefetch_distance) is some(later) {
@@ -117,9 +115,6 @@ fn Turn.play_part(self, cells: Album, state: Board, edit slots: [Slot], first: S
   chooser.choose(state.tiles, @line_weight, edit chosen)
   var moves = List<Move>()
   for (i, choice) in choices {
-    invariant keeps_kinds(slots, old slots)
-    invariant every move in moves { (old slots).get(move.slot - first)?.is_exact == false }
-
     if chosen[choice] == state.shown[first + i].placement { continue }
     moves.push(Move { slot: u32(first + i), to: chosen[choice] })
 

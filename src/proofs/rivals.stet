@@ -170,7 +170,6 @@ proof fn cheap_tile_clears(query: Query, other: TileSketch, limit: F32) {
   claim clears(hurdle_for(query, limit), energy_level(other.energy), sizes_of(query, other.tile))
 
   agreement = query.best_agreement(other.tile)
-  prove agreement <= sizes_of(query, other.tile)
   if (limit + 0.05).ceil().to_int_clamped(-32_768, 32_767) < 32_767 {
     rounding_is_made_up_for(other.energy, query.weight, i32(agreement), limit)
   }
@@ -193,8 +192,6 @@ proof fn cheap_tiles_pass(query: Query, outline: QuerySketch, limit: F32) {
     sketch.cheap_tile_scores_enough(query, outline, other, limit)
     cheap_tile_clears(query, other, limit)
   }
-
-  unfold lets_through(query, outline, outline.score_for(limit), hurdle_for(query, limit), limit)
 }
 
 proof fn lower_limit_is_safe(
@@ -209,9 +206,6 @@ proof fn lower_limit_is_safe(
   claim if lets_through(query, outline, score, hurdle, limit) {
     lets_through(query, outline, score, hurdle, lower)
   }
-
-  unfold lets_through(query, outline, score, hurdle, limit)
-  unfold lets_through(query, outline, score, hurdle, lower)
 }
 
 proof fn wanted_tiles_pass(seekers: Seekers, seat: Seat, block: Block) {

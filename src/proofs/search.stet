@@ -70,10 +70,10 @@ pub spec fn are_folded(rows: Rows, tiles: [Tile; lanes]) -> Bool {
 
 proof fn row_is_folded(pattern: Tile, y: Part) {
   spec parts = fold_row(u32(pattern >> 32), u32.wrap(pattern), y)
-  claim is_folded_row(parts.0, pattern, 0, y) by { cases y }
-  claim is_folded_row(parts.1, pattern, 1, y) by { cases y }
-  claim is_folded_row(parts.2, pattern, 2, y) by { cases y }
-  claim is_folded_row(parts.3, pattern, 3, y) by { cases y }
+  claim is_folded_row(parts.0, pattern, 0, y)
+  claim is_folded_row(parts.1, pattern, 1, y)
+  claim is_folded_row(parts.2, pattern, 2, y)
+  claim is_folded_row(parts.3, pattern, 3, y)
 }
 
 // A lane's sum before it has added row y. The later rows' corrections are already in it.
@@ -98,7 +98,6 @@ proof fn row_adds_up(query: Query, word: u32, pattern: Tile, part: Part, y: Part
     and unsigned_byte(word, 3) <= 4
   prove (word & 0x0707_0707) == word
 
-  unfold query.row_with(pattern, part, y)
   prove products(word, word_in(query.words, part, y))
     == query.row_with(pattern, part, y) + 2 * row_level(query.words, part, y)
 }
@@ -160,8 +159,6 @@ pub proof fn posing_signs_a_number(pattern: Tile, pose: Pose, part: Part, i: Pla
   posing_moves_ink(pattern, pose, 7 - i % 4, i / 4)
   posing_moves_ink(pattern, pose, i % 4, 7 - i / 4)
   posing_moves_ink(pattern, pose, 7 - i % 4, 7 - i / 4)
-  unfold half_fold(pattern, part, i)
-  unfold half_fold(pose.apply(pattern), part, i)
 }
 
 proof fn posing_signs_a_row(query: Query, pattern: Tile, pose: Pose, part: Part, y: Part) {
@@ -172,8 +169,6 @@ proof fn posing_signs_a_row(query: Query, pattern: Tile, pose: Pose, part: Part,
   posing_signs_a_number(pattern, pose, part, 4 * y + 1)
   posing_signs_a_number(pattern, pose, part, 4 * y + 2)
   posing_signs_a_number(pattern, pose, part, 4 * y + 3)
-  unfold query.row_with(pattern, part, y)
-  unfold query.row_with(pose.apply(pattern), part, y)
 }
 
 proof fn posing_changes_signs(query: Query, pattern: Tile, pose: Pose) {

@@ -69,12 +69,6 @@ proof fn a_row_adds_to_agreement(query: Query, pattern: Tile, y: Part) {
       + query.row_with(pattern, 1, y)
       + query.row_with(pattern, 2, y)
       + query.row_with(pattern, 3, y)
-
-  unfold agreement_before(query, pattern, 4 * y + 4) 4
-  unfold query.row_with(pattern, 0, y)
-  unfold query.row_with(pattern, 1, y)
-  unfold query.row_with(pattern, 2, y)
-  unfold query.row_with(pattern, 3, y)
 }
 
 // Each of the four pixels is +1 or -1, so it agrees with its number by no more than that one's
@@ -83,17 +77,7 @@ proof fn spread_bounds_four_pixels(pattern: Tile, i: Place, a: Int, b: Int, c: I
   claim 2 * (
     a * half_fold(pattern, 0, i) + b * half_fold(pattern, 1, i) + c * half_fold(pattern, 2, i)
       + d * half_fold(pattern, 3, i)
-  ) <= spread_of(a, b, c, d) by {
-    unfold half_fold(pattern, 0, i)
-    unfold half_fold(pattern, 1, i)
-    unfold half_fold(pattern, 2, i)
-    unfold half_fold(pattern, 3, i)
-    (x, y) = (i % 4, i / 4)
-    cases search.ink_at(pattern, x, y) == 1,
-      search.ink_at(pattern, 7 - x, y) == 1,
-      search.ink_at(pattern, x, 7 - y) == 1,
-      search.ink_at(pattern, 7 - x, 7 - y) == 1
-  }
+  ) <= spread_of(a, b, c, d)
 }
 
 proof fn rest_is_within_spreads(query: Query, slopes: [Int; 4], pattern: Tile, count: Int) {
@@ -139,13 +123,13 @@ proof fn split_bounds_agreement(
   claim 2 * grains_per_cost * query.agreement_with(pattern)
     <= 2 * step * sizes_product(pattern, amounts) + spreads_before(query, slopes, 16)
 
+  // The search adds the products up a part at a time, and the sketch a place at a time.
   a_row_adds_to_agreement(query, pattern, 0)
   a_row_adds_to_agreement(query, pattern, 1)
   a_row_adds_to_agreement(query, pattern, 2)
   a_row_adds_to_agreement(query, pattern, 3)
   prove query.agreement_with(pattern) == agreement_before(query, pattern, 16)
   rest_is_within_spreads(query, slopes, pattern, 16)
-  prove every part in 0..4 { signed_byte(amounts, part) == split[part].abs() }
   prove every part in 0..4 {
     slopes[part] * amount_in(pattern, part, 16)
       <= step * (amount_in(pattern, part, 16).abs() * signed_byte(amounts, part))
@@ -182,9 +166,6 @@ proof fn sketches_bound_every_pose(query: Query, outline: QuerySketch, other: Ti
     } by {
       posing_signs_an_amount(other.tile, pose, part, 16)
     }
-
-    prove sizes_product(pose.apply(other.tile), outline.amounts)
-      == products(other.amounts, outline.amounts)
   }
 }
 

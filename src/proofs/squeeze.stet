@@ -31,7 +31,6 @@ proof fn drawing_serves_kinds(cells: Album, scope: Scope, tiles: TileSet) {
     if kind.cell.is_protected or scope is :all { kind.cell.is_served_by(tiles) }
   } by {
     album.kind_is_from_a_picture(cells, k)
-    prove machine.can_draw(tiles, cells.originals[k].pixels)
     prove every placed: machine.Placement {
       if placed.draws(tiles, cells.originals[k].pixels) { kind.cell.is_served_by(tiles) }
     } by {
@@ -53,7 +52,6 @@ proof fn shapes_are_the_least_that_serve(shapes: [Tile], cells: Album, scope: Sc
   prove every tiles: TileSet {
     if serves(tiles, cells, scope) { shapes.size <= tiles.size }
   } by {
-    prove every shape in shapes { tiles.map(one => shape_of(one)).has(shape) }
     pigeonhole(shapes, shape => shape, tiles.map(one => shape_of(one)))
   }
 
@@ -78,7 +76,6 @@ proof fn served_cells_are_shown(cells: Album, state: Board, screens: [Screen], s
     } by {
       index = cells.pages[n].start + number
       prove cells.originals[cells.kind_of[index]] == album.Original.of(art, number)
-      prove cells.kinds[cells.kind_of[index]].cell.is_served_by(state.tiles)
     }
 
     prove every y in 0..art.picture.height {

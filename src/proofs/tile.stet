@@ -35,8 +35,6 @@ proof fn order_is_ignored(a: Tile, b: Tile, c: Tile, d: Tile) {
   claim least_of(b, a, d, c) == least_of(a, b, c, d)
   claim least_of(c, d, a, b) == least_of(a, b, c, d)
   claim least_of(inverted(a), inverted(b), inverted(c), inverted(d)) == least_of(a, b, c, d)
-
-  prove every x: Tile { lesser_way(inverted(x)) == lesser_way(x) }
 }
 
 proof fn shape_is_least(tile: Tile) {
@@ -53,7 +51,6 @@ proof fn each_step_keeps_shape(tile: Tile) {
   shape_is_least(tile)
   shape_is_least(mirrored(tile))
   shape_is_least(turned(tile))
-  shape_is_least(inverted(tile))
   order_is_ignored(tile, mirrored(tile), turned(tile), turned(mirrored(tile)))
 }
 
@@ -73,13 +70,6 @@ proof fn poses_compose(tile: Tile, first: Pose, next: Pose) {
 
 proof fn shape_is_a_pose(tile: Tile) {
   claim any pose in poses { pose.apply(tile) == shape_of(tile) }
-
-  unfold shape_of(tile)
-  prove poses[0].apply(tile) == tile and poses[1].apply(tile) == ~tile
-  prove poses[2].apply(tile) == mirror(tile) and poses[3].apply(tile) == ~mirror(tile)
-  prove poses[4].apply(tile) == turn_over(tile) and poses[5].apply(tile) == ~turn_over(tile)
-  prove poses[6].apply(tile) == turn_over(mirror(tile))
-    and poses[7].apply(tile) == ~turn_over(mirror(tile))
 }
 
 // Goes from the tile to its shape, and from there back to the pattern.
@@ -93,7 +83,6 @@ proof fn one_shape_has_a_pose(tile: Tile, pattern: Tile) {
       and poses.first_where(pose => pose.apply(pattern) == shape_of(pattern)) is some(back) {
     poses_compose(tile, there, back)
     poses_compose(pattern, back, back)
-    prove poses.has(there.then(back))
     prove there.then(back).apply(tile) == pattern
   }
 }
