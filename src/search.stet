@@ -505,7 +505,7 @@ pub simd fn Catalog.best(self, query: Query) -> Match {
     every k in 0..lanes { not (block.cost_at(query, k) < result.cost) }
   }
 
-  claim result.position == no_tile
+  claim result.cost == F32.infinity()
     or any k in 0..lanes { @offers(query, k, result.position, result.cost) }
 
   simd512.enable()
@@ -513,7 +513,7 @@ pub simd fn Catalog.best(self, query: Query) -> Match {
   for done, block in @blocks {
     invariant every k in 0..lanes {
       least[k] <= F32.infinity()
-        and (positions[k] == no_tile or @offers(query, k, positions[k], least[k]))
+        and (least[k] == F32.infinity() or @offers(query, k, positions[k], least[k]))
     }
 
     invariant every earlier in @blocks[..done] {
