@@ -55,29 +55,55 @@ four cores:
 | 500 of them (slow/largest.py) | 500,000 | 55 s | | 320 MB |
 
 ## What's proved, checked and tested
-**Proved:**
-- The squeezer never returns more tiles than the budget, and encoding them takes eight bytes each.
-  That the command passes on your `--tiles` is only tested.
-- No tile set or map, however damaged, can crash the code that decodes it, and a map that's accepted
-  names only tiles that exist.
-- A map's eight bytes for a cell read back as the same tile, flips and colors. Whole files are only
-  tested.
-- Flipping a tile moves each pixel to its mirror position.
-- The one step of the search that's written differently for processors without AVX-512 gives the same
-  sums.
+The proofs start at the pixels that the PNG reader returns. They end at the bytes of tiles.bin and the
+maps, and at the pictures that are handed to the PNG writer. They cover every run that finishes.
 
-**Checked on every run,** before anything is written: each protected cell is drawn exactly as it was
-painted. Finding those cells from a mask, and copying their pixels out of the picture, are only
-tested.
+**The brief's promises are proved** (`squeeze` in src/squeeze.stet, in the words of src/rules.stet):
+- The set never has more tiles than `--tiles`.
+- The machine shows every pixel of a protected cell as it was painted.
+- A job is only refused for its protected cells if no tile set within the budget could draw them. A
+  refused job writes nothing.
+- Pictures that some tile set within the budget could draw come through unchanged.
+- The tile file and each whole map have the layouts above, and read back as they were written. A
+  preview is what the machine shows for those, pixel for pixel.
+- The damage map marks exactly the pixels that differ from your picture, and the others are green just
+  in protected cells. Its count of changed pixels is right.
+
+**So is what they rest on:**
+- Each picture gets the masks that follow it, and a cell is protected exactly if one of them has a mark
+  in it.
+- Pictures and marks come out of the album as they went in. A cell of two colors is cut exactly, and
+  all the poses of a pattern count as one tile.
+
+**Proved of the files that it reads:**
+- No PNG file, however damaged, can crash the reader or make it loop forever. One that holds a huge
+  picture can still use up the memory.
+- The reader undoes a row's filter as the standard says, and its shortcuts for whole rows give what
+  reading each pixel would. The rows that the writer compresses have the picture's pixels.
+- No tile set or map can crash the code that decodes it, and a map that's accepted names only tiles
+  that exist.
+
+**Proved of the search,** given a demand that has been rounded to 8 bits, and each tile's energy:
+- The vector code gives each tile's cost in the best of its eight poses, as exact sums would, with or
+  without AVX-512. So its wrapping operators and clamps lose nothing.
+- Neither a sketch nor the second comparison rules out a tile that could win or tie. After one scan of
+  some tiles, none of them beats the rival that a group is left with.
+- A cell's search returns the cheapest of the tiles in its catalog.
+
+**Checked on every run:** a map is read back before it's written, so it can't name a missing tile. The
+weights and energies in the search are in the ranges that its proofs need. It isn't proved that `pack`
+never stops on such a check, or on a bad index.
 
 **Only tested:**
-- Pictures that fit come through unchanged, and a job is only refused if its protected cells can't be
-  kept.
-- Drawing a written map gives its preview. Previews are drawn from the bytes that are written, and
-  test/rules.py compares them with a separate renderer's.
-- The damage map marks exactly the pixels that changed, and inputs are never overwritten.
-- The fast code gives exactly the plain version's colors, tiles, placements and damage maps. In
-  particular, a sketch never rules out the best tile.
-- The search finds the cheapest tile, to within its 8-bit rounding.
-- Reading PNG files, and how good the pictures look. The merging is greedy, so the set may not be the
-  best possible.
+- The fast code as a whole gives exactly the plain version's colors, tiles, placements and damage maps.
+  That includes all the float arithmetic of demands and lines, which tiles go into a scan or a catalog,
+  the rivals that are remembered between rounds, and the cells that refining skips. A slip there could
+  give worse pictures, but couldn't break the promises above.
+- Rounding a demand to 8 bits changes a cost only a little.
+- The rest of PNG: chunks, compression, interlacing and what a sample means. test/png_kinds.py makes
+  every kind of file with a separate encoder, and test/rules.py has a separate reader and renderer.
+- Each output is saved whole and under its own picture's name, and inputs are never overwritten. `draw`
+  uses the proved decoding and drawing, but how it's wired to them is only tested.
+- Printing the summary and its other counts, a refusal's message, the shades of the damage, and where
+  lines break.
+- How good the pictures look. The merging is greedy, so the set may not be the best possible.
