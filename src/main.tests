@@ -8,6 +8,9 @@ import ./tile
 // 16x8 and black, with the pixel at 9,2 half transparent.
 const clear_png: [u8] = embed "../test/clear.png"
 
+// 16x8 in 16-bit gray. Its left cell is 255 out of 65,535, and its right one is black.
+const low_mask_png: [u8] = embed "../test/low-mask.png"
+
 fn with_tool(scene: fn()) { scenarios.run(main, autostart: false, scene) }
 
 fn saved(path: Str) -> List<u8> { read_file_bytes(path) else panic("{path} wasn't written") }
@@ -118,6 +121,17 @@ test "a mask protects the picture before it" with scenarios {
     expect checked_preview("b") == strip_of([rare, rare])
     expect run_command("pack a.png --protect mask.png b.png -t 1 -o out").exit_code == 0
     expect checked_preview("a") == strip_of([common, common])
+  })
+}
+
+test "a 16-bit mask protects a cell whose marks are all in the low byte" with scenarios {
+  with_tool(() => {
+    art = strip_of(random_patterns(2))
+    write_picture("a.png", art)
+    write_file("mask.png", low_mask_png)
+    result = run_command("pack a.png -p mask.png -t 1 -o out")
+    expect result.exit_code == 0 and result.stdout.contains(" 1 protected")
+    expect checked_preview("a").cell_at(0, 0) == art.cell_at(0, 0)
   })
 }
 
