@@ -19,7 +19,7 @@ def filtered(rng, row, above, step):
     return bytes(stored)
 
 
-def encode(rng, pixels, kind, depth, is_interlaced, palette):
+def encode(rng, pixels, kind, depth, is_interlaced, palette, transparency=b""):
     """`pixels` has rows of each pixel's samples. `rng` chooses each row's filter."""
     def chunk(name, body):
         return struct.pack(">I", len(body)) + name + body + struct.pack(">I", zlib.crc32(name + body))
@@ -39,4 +39,5 @@ def encode(rng, pixels, kind, depth, is_interlaced, palette):
     return (b"\x89PNG\r\n\x1a\n"
             + chunk(b"IHDR", struct.pack(">IIBBBBB", width, height, depth, kind, 0, 0, is_interlaced))
             + (chunk(b"PLTE", b"".join(palette[:1 << depth])) if kind == INDEXED else b"")
+            + (chunk(b"tRNS", transparency) if transparency else b"")
             + chunk(b"IDAT", compressed[:9]) + chunk(b"IDAT", compressed[9:]) + chunk(b"IEND", b""))
