@@ -22,8 +22,8 @@
 - A picture's outputs are named after its file, without the folder or the extension. Two pictures
   whose names differ only in those, or in the case of ASCII letters, are refused.
 - A picture may have several masks, and their marks add up.
-- A PNG with 16 bits per channel is read as its high 8 bits, and "exact" refers to those. Gamma and
-  color profiles are ignored.
+- A PNG with 16 bits per channel is read as its high 8 bits, and "exact" refers to those. But a mark
+  in a mask counts even if it's all in the low 8. Gamma and color profiles are ignored.
 - A cell of two colors is exact whenever the set has its pattern, even if it isn't protected.
 - The set always has at least one tile, and isn't padded to the budget.
 - The same inputs in the same order give the same files, on any number of cores.

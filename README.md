@@ -100,8 +100,9 @@ never stops on such a check, or on a bad index.
   the rivals that are remembered between rounds, and the cells that refining skips. A slip there could
   give worse pictures, but couldn't break the promises above.
 - Rounding a demand to 8 bits changes a cost only a little.
-- The rest of PNG: chunks, compression, interlacing and what a sample means. test/png_kinds.py makes
-  every kind of file with a separate encoder, and test/rules.py has a separate reader and renderer.
+- The rest of PNG: chunks, compression, interlacing and what a sample means, which includes
+  whether a mask's pixel is black or clear. test/png_kinds.py and test/masks.py make every kind of
+  file with a separate encoder, and test/rules.py has a separate reader and renderer.
 - Each output is saved whole and under its own picture's name, and inputs are never overwritten. `draw`
   uses the proved decoding and drawing, but how it's wired to them is only tested.
 - Printing the summary and its other counts, a refusal's message, the shades of the damage, and where

@@ -87,8 +87,10 @@ fn refuse_to_overwrite(inputs: [cli.File], outputs: [Path]) {
   }
 }
 
-fn read_image(file: cli.File) -> png.Image {
-  png.decode(read_file(file)) catch png.Problem(problem) { fail bad_file(file, problem.message) }
+fn read_image(file: cli.File, narrowing: png.Narrowing) -> png.Image {
+  png.decode(read_file(file), narrowing) catch png.Problem(problem) {
+    fail bad_file(file, problem.message)
+  }
 }
 
 fn Input.file(self) -> cli.File {
@@ -127,12 +129,16 @@ fn requests_of(inputs: [Input]) -> List<Request> {
 
 // It's the picture that was named, and a cell is protected exactly if one of its masks marks it.
 spec fn was_read(art: Source, named: cli.File, masks: [cli.File]) -> Bool {
-  (any read_image(file) returned image { file == named and art.picture == image.picture })
+  (any read_image(file, how) returned image {
+    file == named and how is :high_byte and art.picture == image.picture
+  })
     and (every mask in masks {
-      any read_image(file) returned image { file == mask and art.has_marks_of(image) }
+      any read_image(file, how) returned image {
+        file == mask and how is :keep_nonzero and art.has_marks_of(image)
+      }
     })
     and every cell, is_protected in art.is_protected {
-      not is_protected or any read_image(file) returned image {
+      not is_protected or any read_image(file, _) returned image {
         masks.has(file) and source.marks_cell(image, cell)
       }
     }
@@ -141,14 +147,14 @@ spec fn was_read(art: Source, named: cli.File, masks: [cli.File]) -> Bool {
 fn read_source(request: Request) -> Source {
   claim if succeeds { was_read(result, request.picture, request.masks) }
 
-  var art = Source.of(read_image(request.picture)) catch source.Problem(problem) {
+  var art = Source.of(read_image(request.picture, :high_byte)) catch source.Problem(problem) {
     fail bad_file(request.picture, problem.message())
   }
 
   for done, mask in request.masks {
     invariant was_read(art, request.picture, request.masks[..done])
 
-    art.protect(read_image(mask)) catch source.Problem(problem) {
+    art.protect(read_image(mask, :keep_nonzero)) catch source.Problem(problem) {
       fail bad_file(mask, problem.message())
     }
   }

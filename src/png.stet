@@ -21,6 +21,10 @@ pub table Problem | message: Str {
 // `opacity` has a byte for each pixel, which is 255 unless the pixel is transparent.
 pub data Image { picture: Picture, opacity: List<u8> } where opacity.size == picture.pixels.size
 
+// How a 16-bit sample becomes 8 bits. With `keep_nonzero` it's the high byte too, but at least 1
+// unless the sample is 0. So only what was black, or fully transparent, is read as that.
+pub type Narrowing = high_byte | keep_nonzero
+
 table Kind   | code: u8 | channels: Int | depths: List<u8> {
   gray       | 0        | 1             | [1, 2, 4, 8, 16]
   rgb        | 2        | 3             | [8, 16]
@@ -32,8 +36,14 @@ table Kind   | code: u8 | channels: Int | depths: List<u8> {
 data Header { width: Length, height: Length, kind: Kind, depth: Depth, is_interlaced: Bool }
   where depth >= 8 or kind is :gray | :indexed
 
-// The contents of the chunks that affect the pixels.
-data Chunks { header: Header, palette: List<u8>, transparency: List<u8>, compressed: List<u8> }
+// The contents of the chunks that affect the pixels, and how to read them.
+data Chunks {
+  header: Header,
+  palette: List<u8>,
+  transparency: List<u8>,
+  compressed: List<u8>,
+  narrowing: Narrowing,
+}
 
 // The pixels that are stored together: all of them, or one of the seven parts of an interlaced
 // file.
@@ -86,11 +96,11 @@ fn Header.data_size(self) -> Size? {
   Size.of(try Int.of(total))
 }
 
-pub fn decode(file: [u8]) -> Image {
+pub fn decode(file: [u8], narrowing: Narrowing = :high_byte) -> Image {
   claim never panics
   claim terminates
 
-  chunks = read_chunks(file)
+  chunks = read_chunks(file, narrowing)
   header = chunks.header
   size = header.data_size() else fail Problem.bad_pixels
   data = gzip.decompress(chunks.compressed, size, :zlib) catch _ { fail Problem.bad_pixels }
@@ -223,10 +233,17 @@ fn Chunks.shortcut(self) -> Shortcut {
   }
 }
 
-fn read_chunks(file: [u8]) -> Chunks {
+fn read_chunks(file: [u8], narrowing: Narrowing) -> Chunks {
   var input = cursor.new(file.strip_prefix(signature) else fail Problem.not_png)
   ("IHDR", first) = next_chunk(edit input) else fail Problem.bad_header
-  var chunks = Chunks { header: read_header(first), palette: [], transparency: [], compressed: [] }
+  var chunks = Chunks {
+    header: read_header(first),
+    palette: [],
+    transparency: [],
+    compressed: [],
+    narrowing,
+  }
+
   loop {
     decreases input.remaining()
 
@@ -268,7 +285,7 @@ fn Chunks.pixel(self, row: [u8], column: Int) -> (Color, u8) {
   var samples = [0; 4], levels = [u8(0); 4]
   for channel in 0..@header.kind.channels {
     samples[channel] = sample(row, column * @header.kind.channels + channel, @header.depth)
-    levels[channel] = to_eight_bits(samples[channel], @header.depth)
+    levels[channel] = @level_of(samples[channel])
   }
 
   rgb = Color { red: levels[0], green: levels[1], blue: levels[2] }
@@ -283,6 +300,13 @@ fn Chunks.pixel(self, row: [u8], column: Int) -> (Color, u8) {
       (Color { red, green, blue }, @transparency.get(index) else 255)
     }
   }
+}
+
+fn Chunks.level_of(self, value: Int) -> u8 {
+  require 0 <= value < 1 << @header.depth
+
+  if @narrowing is :keep_nonzero and @header.depth == 16 and 0 < value < 256 { return 1 }
+  to_eight_bits(value, @header.depth)
 }
 
 // A file with no alpha channel may name one color that's transparent.

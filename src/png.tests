@@ -40,6 +40,12 @@ test "gray at each depth" {
   expect reds(file_of((2, 1), 16, :gray, [0, 0x12, 0x34, 0xFF, 0xFF])) == [0x12, 255]
 }
 
+test "a 16-bit sample is read as its high byte, or kept from becoming zero" {
+  file = file_of((4, 1), 16, :gray, [0, 0, 0, 0, 1, 0, 0xFF, 2, 0xFF])
+  expect reds(file) == [0, 0, 0, 2]
+  expect decode(file, :keep_nonzero).picture.pixels.map(color => color.red) == [0, 1, 1, 2]
+}
+
 test "each filter" {
   rows: List<u8> = [1, 10, 5, 250, 2, 1, 2, 3, 3, 5, 0, 1, 4, 1, 1, 1]
   expect reds(file_of((3, 4), 8, :gray, rows)) == [10, 15, 9, 11, 17, 12, 10, 13, 13, 11, 14, 15]
@@ -103,7 +109,7 @@ test "any rows under any header are read or refused" (
 
 // The plain version undoes the filters a byte at a time, and reads one pixel at a time.
 fn plain_decode(file: [u8]) -> Image {
-  chunks = read_chunks(file)
+  chunks = read_chunks(file, :high_byte)
   header = chunks.header
   size = header.data_size() else fail Problem.bad_pixels
   var data = gzip.decompress(chunks.compressed, size, :zlib) catch _ { fail Problem.bad_pixels }
