@@ -69,6 +69,11 @@ test "each kind of transparency" {
   expect decode(file_of((1, 1), 8, :rgb_alpha, [0, 1, 2, 3, 4])).opacity == [4]
 }
 
+test "a one-bit file may name its transparent white as 255" {
+  key: List<(Text, List<u8>)> = [("tRNS", [0, 255])]
+  expect decode(file_of((2, 1), 1, :gray, [0, 0b0100_0000], key)).opacity == [255, 0]
+}
+
 test "invalid files are refused" {
   expect decode("GIF89a") fails :not_png
   expect decode(file_of((0, 1), 8, :gray, [0])) fails :bad_header
