@@ -28,7 +28,9 @@ def grounds(kind, depth):
     elif kind == INDEXED:
         yield "clear", hidden, colors, bytes([1] * hidden[0] + [0])
     else:
-        yield "clear", hidden, colors, b"".join(struct.pack(">H", sample) for sample in hidden)
+        # The standard has a reader ignore the bits of the transparent color that are above the depth.
+        for way, spare in [("clear", 0), ("spare-bits", (0xFFFF << depth) & 0xFFFF)]:
+            yield way, hidden, colors, b"".join(struct.pack(">H", sample | spare) for sample in hidden)
 
 
 arguments, expected = [], {}
