@@ -309,11 +309,12 @@ fn Chunks.level_of(self, value: Int) -> u8 {
   to_eight_bits(value, @header.depth)
 }
 
-// A file with no alpha channel may name one color that's transparent.
+// A file with no alpha channel may name one color that's transparent. Its samples are stored in 16
+// bits, of which only as many count as the file's depth.
 fn Chunks.opacity_of(self, samples: [Int]) -> u8 {
   for channel, value in samples {
     key = @transparency.be16(2 * channel) else return 255
-    if key != value { return 255 }
+    if Int(key) % (1 << @header.depth) != value { return 255 }
   }
 
   0
