@@ -1,5 +1,7 @@
 // These tests run the real main on a simulated machine.
-import server/scenarios { CommandResult, read_file_bytes, run_command, write_file }
+import server/scenarios {
+  CommandResult, check_concurrent, read_file_bytes, run_command, write_file,
+}
 import ./machine { Placement, Screen, TileSet }
 import ./picture { Picture, black, white }
 import ./samples { Stamp, picture_of, random_patterns, strip_of }
@@ -257,5 +259,12 @@ test "on a failing disk, each output is old or new, and success means that all a
     }
 
     expect saved_picture("a.png") == strip_of([1, 3, 7])
+  })
+}
+
+test "two jobs that write to one folder at once leave the files of one of them" with scenarios {
+  with_tool(() => {
+    write_picture("a.png", strip_of([1, 3, 7]))
+    check_concurrent("pack a.png -o out", "pack a.png -t 1 -o out")
   })
 }
