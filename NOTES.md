@@ -30,4 +30,6 @@
 - Each output replaces its old file whole, but not all at once and in no set order, and other files
   in the folder are left alone. After a failed or interrupted run, run it again. `draw` refuses a map
   that was made for other tiles.
+- Jobs that write to one folder take turns, so it's left with the last one's files. A job waits for
+  as long as another program has the folder locked (by flock).
 - A refusal lists the first eight protected cells that have too many colors, by their top left pixels.

@@ -103,8 +103,9 @@ never stops on such a check, or on a bad index.
 - The rest of PNG: chunks, compression, interlacing and what a sample means, which includes
   whether a mask's pixel is black or clear. test/png_kinds.py and test/masks.py make every kind of
   file with a separate encoder, and test/rules.py has a separate reader and renderer.
-- Each output is saved whole and under its own picture's name, and inputs are never overwritten. `draw`
-  uses the proved decoding and drawing, but how it's wired to them is only tested.
+- Each output is saved whole and under its own picture's name, inputs are never overwritten, and two
+  jobs that share a folder take turns. `draw` uses the proved decoding and drawing, but how it's wired
+  to them is only tested.
 - Printing the summary and its other counts, a refusal's message, the shades of the damage, and where
   lines break.
 - How good the pictures look. The merging is greedy, so the set may not be the best possible.

@@ -202,6 +202,9 @@ fn output_names(pictures: [cli.File]) -> List<Text> {
 // Makes and saves `count` sets of outputs, and returns their reports.
 fn save_outputs(folder: Path, count: Size, make: concurrent fn(Int) -> Outputs) -> List<Text> {
   io.make_folders(folder)
+
+  // Runs take turns, or the folder could end up with one job's tiles and another's maps.
+  _lock = io.lock("{folder}/")
   save_in_batches(folder, count, make) catch io.Error { reason: :too_many, .. } {
     List.filled_by(count, i => {
       made = make(i)

@@ -263,6 +263,7 @@ test "on a failing disk, each output is old or new, and success means that all a
 }
 
 test "two jobs that write to one folder at once leave the files of one of them" with scenarios {
+  set_time_limit(120s)
   with_tool(() => {
     write_picture("a.png", strip_of([1, 3, 7]))
     check_concurrent("pack a.png -o out", "pack a.png -t 1 -o out")
