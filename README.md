@@ -65,7 +65,8 @@ maps, and at the pictures that are handed to the PNG writer. They cover every ru
   refused job writes nothing.
 - Pictures that some tile set within the budget could draw come through unchanged.
 - The tile file and each whole map have the layouts above, and read back as they were written. A
-  preview is what the machine shows for those, pixel for pixel.
+  preview is what the machine shows for those, pixel for pixel. That a map's checksum is the standard
+  CRC-32 is only tested.
 - The damage map marks exactly the pixels that differ from your picture, and the others are green just
   in protected cells. Its count of changed pixels is right.
 
