@@ -8,6 +8,12 @@
 - **Does a cell of one color use up a tile?** No. Any tile draws it, with both colors the same.
 - **How large is a screen?** Any whole number of cells. A picture whose sides aren't multiples of 8,
   or that has transparent pixels, is refused, since padding or flattening it is the artist's choice.
+  There's no upper limit, and a picture takes about 12 bytes of memory for each pixel.
+- **Should an animated PNG be refused, or packed frame by frame?** Only its still picture is read,
+  as a viewer without animation would, and nothing says that there were other frames.
+- **Should a 16-bit picture be refused if its low 8 bits matter?** They're dropped, and that isn't
+  counted as damage. So one that only uses the levels up to 255 comes out black, and "unchanged".
+- **Should a mask with no marks be refused?** It's accepted, and the summary says "0 protected".
 
 ## Rules that must always hold
 1. The tile set never has more tiles than my budget.
